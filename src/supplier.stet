@@ -1,0 +1,70 @@
+// A column of the grid: a supplier's terms and offers, and what the order from them costs.
+import ./money { Cents, Currency, Price, Rate }
+import ./offer { Offer }
+import ./quote { Packs, Quote }
+
+pub type Name = Text where not it.is_blank(), "can't be blank"
+
+// Days from the order.
+pub type Day = Size
+
+pub data Terms { name: Name, currency: Currency, rate: Rate, delivery: Price, arrival_day: Day }
+
+// `offers` has a place for each of the comparison's items, which is none if it wasn't quoted.
+pub data Supplier { terms: Terms, offers: List<Offer?> }
+
+pub fn Terms.is_on_time(self, deadline: Day) -> Bool { @arrival_day <= deadline }
+
+pub fn Terms.delivery_charge(self) -> Cents { @rate.convert(money.unrounded(@delivery)) }
+
+pub fn Terms.goods_cost(self, quote: Quote, packs: Packs) -> Cents {
+  @rate.convert(quote.price_of(packs))
+}
+
+pub fn Terms.award_cost(self, offer: Offer?) -> Cents {
+  if offer is some(found) { @goods_cost(found.quote, found.awarded) } else { 0 }
+}
+
+// What an offer would cost if it were the only thing ordered from its supplier.
+pub data Delivered { packs: Packs, units: i128, cost: Cents }
+
+// Puts unlike offers on one footing: enough packs for the whole need, or else the whole stock, with
+// the discount that those earn and the whole delivery charge. It's none if there's no stock.
+pub fn Terms.delivered(self, quote: Quote, need: quote.Units) -> Delivered? {
+  packs = quote.packs_toward(need)
+  if packs == 0 { return none }
+  cost = @goods_cost(quote, packs) + @delivery_charge()
+  Delivered { packs, units: quote.units_in(packs), cost }
+}
+
+// Has four places, since a unit such as a litre may cost less than a cent.
+pub fn Delivered.unit_cost_text(self) -> Text {
+  cost = (@cost * 100 + @units / 2) / @units
+  "{cost / 10_000}.{Int(cost % 10_000).zero_pad(4)}".with_commas()
+}
+
+pub fn Supplier.award_count(self) -> Size {
+  @offers.count(offer => offer is some(found) and found.awarded > 0)
+}
+
+pub fn Supplier.goods_cost(self) -> Cents { @offers.sum(offer => @terms.award_cost(offer)) }
+
+pub fn Supplier.delivery_cost(self) -> Cents {
+  if @award_count() > 0 { @terms.delivery_charge() } else { 0 }
+}
+
+pub fn Supplier.cost(self) -> Cents {
+  // Delivery is charged once, however many items are awarded.
+  claim if @offers.any(offer => offer is some(found) and found.awarded > 0) {
+    result == @offers.sum(offer => @terms.award_cost(offer)) + @terms.delivery_charge()
+  }
+
+  // Nothing is paid to a supplier who sends nothing.
+  claim if @offers.all(offer => (offer?.awarded else 0) == 0) { result == 0 }
+
+  @goods_cost() + @delivery_cost()
+}
+
+pub fn Supplier.awarded_units(self, item: Size) -> i128 {
+  if @offers[item] is some(offer) { offer.awarded_units() } else { 0 }
+}
