@@ -1,0 +1,150 @@
+// Everything that the officer has entered, and the full cost and shortfalls that follow from it.
+import unicode
+import ./money { Cents, Currency, Rate }
+import ./offer { Offer }
+import ./quote { Packs, Quote, Units }
+import ./supplier { Day, Name, Supplier, Terms }
+
+// Costs are compared in `currency`.
+pub data Heading { title: Name, currency: Currency, deadline: Day }
+
+pub data Item { name: Name, unit: Name, need: Units }
+
+// A position in the grid.
+pub data Cell { item: Size, supplier: Size }
+
+pub type Comparison {
+  pub readonly heading: Heading,
+  pub readonly items: List<Item> = [],
+  pub readonly suppliers: List<Supplier> = [],
+}
+  claim every supplier in @suppliers { supplier.offers.size == @items.size }
+
+  // Suppliers who quote in the same currency are converted at the same rate.
+  claim every one in @suppliers {
+    every other in @suppliers {
+      if one.terms.currency == other.terms.currency { one.terms.rate == other.terms.rate }
+    }
+  }
+
+  claim every supplier in @suppliers {
+    if supplier.terms.currency == @heading.currency { supplier.terms.rate == money.par }
+  }
+
+pub type Refusal = name_taken(Text) | no_quote | currency_in_use(Currency)
+
+pub fn Comparison.new(take heading: Heading) -> Comparison { Comparison { heading } }
+
+pub fn Comparison.offer(self, cell: Cell) -> read Offer? {
+  @suppliers[cell.supplier].offers[cell.item]
+}
+
+pub fn Comparison.full_cost(self) -> Cents { @suppliers.sum(supplier => supplier.cost()) }
+
+pub fn Comparison.units_on_time(self, item: Size) -> i128 {
+  @suppliers.sum(supplier => {
+    if supplier.terms.is_on_time(@heading.deadline) { supplier.awarded_units(item) } else { 0 }
+  })
+}
+
+pub fn Comparison.units_late(self, item: Size) -> i128 {
+  @suppliers.sum(supplier => supplier.awarded_units(item)) - @units_on_time(item)
+}
+
+// The units that this supplier is to send, if they come by the deadline.
+spec fn arriving(supplier: Supplier, item: Int, deadline: Int) -> Int {
+  if supplier.terms.arrival_day > deadline { return 0 }
+  if supplier.offers.get(item) is some(some(offer)) {
+    offer.awarded * offer.quote.pack_size
+  } else {
+    0
+  }
+}
+
+// How many units of an item will still be needed at the deadline.
+pub fn Comparison.shortfall(self, item: Size) -> i128 {
+  require item < @items.size
+  spec need = @items[item].need
+  claim result == max(need - @suppliers.sum(each => arriving(each, item, @heading.deadline)), 0)
+
+  // However much is ordered from late suppliers, it doesn't help.
+  claim if @suppliers.all(each => each.terms.arrival_day > @heading.deadline) { result == need }
+
+  max(@items[item].need - @units_on_time(item), 0)
+}
+
+// The rate that's in use for a currency, if any.
+pub fn Comparison.rate_for(self, currency: Str) -> Rate? {
+  if currency == @heading.currency { return money.par }
+  @suppliers.first_where(supplier => supplier.terms.currency == currency)?.terms.rate
+}
+
+// Every rate is into the comparison's currency, so that's fixed once there's a supplier.
+pub fn Comparison.set_heading(edit self, take heading: Heading) {
+  if heading.currency != @heading.currency and not @suppliers.is_empty() {
+    fail Refusal.currency_in_use(@heading.currency)
+  }
+
+  @heading = heading
+}
+
+// Fails if `name` is in `names` anywhere but at its own position.
+fn check_name(name: Str, names: [Text], position: Size) {
+  for at, other in names {
+    if at != position and unicode.name_key(other) == unicode.name_key(name) {
+      fail Refusal.name_taken(other)
+    }
+  }
+}
+
+// Replaces the item at this position, or adds one just past the last.
+pub fn Comparison.put_item(edit self, at: Size, take item: Item) {
+  require at <= @items.size
+
+  check_name(item.name, @items.map(other => other.name), at)
+  if at < @items.size {
+    @items[at] = item
+  } else {
+    @items.push(item)
+    for edit supplier in @suppliers { supplier.offers.push(none) }
+  }
+}
+
+pub fn Comparison.remove_item(edit self, at: Size) {
+  _ = @items.remove(at)
+  for edit supplier in @suppliers { _ = supplier.offers.remove(at) }
+}
+
+// Replaces the terms at this position, or adds a supplier just past the last. Their rate becomes
+// the rate for everyone who quotes in that currency.
+pub fn Comparison.put_supplier(edit self, at: Size, terms: Terms) {
+  require at <= @suppliers.size
+  require terms.currency != @heading.currency or terms.rate == money.par
+
+  check_name(terms.name, @suppliers.map(other => other.terms.name), at)
+  for edit other in @suppliers {
+    if other.terms.currency == terms.currency { other.terms.rate = terms.rate }
+  }
+
+  if at < @suppliers.size {
+    @suppliers[at].terms = terms
+  } else {
+    @suppliers.push(Supplier { terms, offers: List<Offer?>.filled(@items.size, none) })
+  }
+}
+
+pub fn Comparison.remove_supplier(edit self, at: Size) { _ = @suppliers.remove(at) }
+
+pub fn Comparison.put_quote(edit self, cell: Cell, take quote: Quote) {
+  edit place = @suppliers[cell.supplier].offers[cell.item]
+  if edit place is some(offer) { offer.requote(quote) } else { place = Offer(quote) }
+}
+
+pub fn Comparison.remove_quote(edit self, cell: Cell) {
+  @suppliers[cell.supplier].offers[cell.item] = none
+}
+
+pub fn Comparison.award(edit self, cell: Cell, packs: Packs) {
+  edit offer = @suppliers[cell.supplier].offers[cell.item] else fail Refusal.no_quote
+  offer.award(packs)
+}

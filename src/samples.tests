@@ -1,0 +1,51 @@
+// A comparison that the tests share.
+import ./comparison { Cell, Comparison, Heading, Item }
+import ./money { Price, Rate }
+import ./quote { Discount, Packs, Quote, Units }
+import ./supplier { Day, Terms }
+
+pub const tarpaulins = 0
+pub const soap = 1
+pub const buckets = 2
+
+pub const coast = 0
+pub const delta = 1
+pub const euro = 2
+
+pub fn cell(item: Size, supplier: Size) -> Cell { Cell { item, supplier } }
+
+pub fn in_dollars(name: Str, delivery: Price, arrival_day: Day) -> Terms {
+  Terms { name, currency: "USD", rate: money.par, delivery, arrival_day }
+}
+
+pub fn packs_of(pack_size: Units, pack_price: Price, stock: Packs) -> Quote {
+  Quote { pack_size, pack_price, stock }
+}
+
+// Coast is short of tarpaulins, Delta is dearer, and Euro is the cheapest but late.
+pub fn flood() -> Comparison {
+  var bids = Comparison(Heading { title: "Flood relief", currency: "USD", deadline: 5 })
+  bids.put_item(tarpaulins, Item { name: "Tarpaulins", unit: "sheets", need: 1000 })
+  bids.put_item(soap, Item { name: "Soap", unit: "bars", need: 5000 })
+  bids.put_item(buckets, Item { name: "Buckets", unit: "pieces", need: 800 })
+
+  shillings = Rate { foreign: 125, home: 1 }
+  euros = Rate { foreign: 1, home: 1.1 }
+  bids.put_supplier(coast, Terms {
+    ..in_dollars("Coast", 25_000, 3),
+    currency: "KES",
+    rate: shillings,
+  })
+
+  bids.put_supplier(delta, in_dollars("Delta", 150, 5))
+  bids.put_supplier(euro, Terms { ..in_dollars("Euro", 500, 6), currency: "EUR", rate: euros })
+
+  discounts: List<Discount> = [Discount { from_packs: 50, deal: :percent_off(10) }]
+  bids.put_quote(cell(tarpaulins, coast), Quote { ..packs_of(10, 12_500, 60), discounts })
+  bids.put_quote(cell(tarpaulins, delta), packs_of(5, 60, 400))
+  bids.put_quote(cell(tarpaulins, euro), packs_of(25, 175, 100))
+  bids.put_quote(cell(soap, coast), packs_of(48, 2_400, 200))
+  bids.put_quote(cell(soap, delta), packs_of(100, 30, 80))
+  bids.put_quote(cell(buckets, delta), packs_of(20, 50, 40))
+  bids
+}
