@@ -1,0 +1,112 @@
+// Finds the cheaper qualifying offers that were passed over.
+//
+// A rival's offer qualifies if it arrives by the deadline and has stock left. It's cheaper if
+// moving packs to it lowers the full cost, with both suppliers' discounts and delivery charges
+// worked out again, and leaves no more of the need unmet.
+import ./comparison { Comparison }
+import ./money { Cents }
+import ./offer { Offer }
+import ./quote { Packs }
+import ./supplier { Supplier }
+
+// One item's part in a swap: the chosen supplier keeps `kept` packs, and the rival gets `added`
+// more. `saving` is on the goods alone, and may be negative.
+pub data Transfer { item: Size, kept: Packs, added: Packs, saving: Cents }
+
+// A way to lower the full cost by `saving`, by moving packs from one supplier to another.
+pub data Swap { chosen: Size, rival: Size, transfers: List<Transfer>, saving: Cents }
+
+// An award, and how many of its units a rival would have to replace.
+data Award { item: Size, packs: Packs, wanted: i128 }
+
+// The best swap for each pair of suppliers that has one.
+pub fn find(bids: Comparison) -> List<Swap> {
+  var found = List<Swap>()
+  for chosen in 0..bids.suppliers.size {
+    awards = awards_to(bids, bids.suppliers[chosen])
+    for rival, supplier in bids.suppliers {
+      if rival == chosen or not supplier.terms.is_on_time(bids.heading.deadline) { continue }
+      if best_swap(bids, chosen, rival, awards) is some(swap) { found.push(swap) }
+    }
+  }
+
+  found
+}
+
+// Spare units that only came from rounding up to a whole pack needn't be replaced. A larger surplus
+// was ordered on purpose, so a rival has to match it.
+fn awards_to(bids: Comparison, chosen: Supplier) -> List<Award> {
+  var awards = List<Award>()
+  for item, place in chosen.offers {
+    offer = place else continue
+    if offer.awarded == 0 { continue }
+    units = offer.awarded_units()
+    late_units = if chosen.terms.is_on_time(bids.heading.deadline) { 0 } else { units }
+    surplus = bids.units_on_time(item) + late_units - bids.items[item].need
+    spare = if 0 < surplus < offer.quote.pack_size { surplus } else { 0 }
+    awards.push(Award { item, packs: offer.awarded, wanted: units - spare })
+  }
+
+  awards
+}
+
+// Awards are moved together, since they'd share the rival's delivery charge. The best swap either
+// moves each item whose goods are cheaper there, or the whole order, to save its delivery as well.
+fn best_swap(bids: Comparison, chosen: Size, rival: Size, awards: [Award]) -> Swap? {
+  (from, to) = (bids.suppliers[chosen], bids.suppliers[rival])
+  var cheaper_goods = List<Transfer>(), whole_order = List<Transfer>()
+  for award in awards {
+    options = transfers(from, to, award)
+    if options.max_by(option => option.saving) is some(best) and best.saving > 0 {
+      cheaper_goods.push(best)
+    }
+
+    if options.filter(option => option.kept == 0).max_by(option => option.saving) is some(best) {
+      whole_order.push(best)
+    }
+  }
+
+  new_delivery = to.terms.delivery_charge() - to.delivery_cost()
+  saving = cheaper_goods.sum(transfer => transfer.saving) - new_delivery
+  if not awards.is_empty() and whole_order.size == awards.size {
+    whole_saving =
+      whole_order.sum(transfer => transfer.saving) + from.delivery_cost() - new_delivery
+    if whole_saving > max(saving, 0) {
+      return Swap { chosen, rival, transfers: whole_order, saving: whole_saving }
+    }
+  }
+
+  if saving > 0 { Swap { chosen, rival, transfers: cheaper_goods, saving } } else { none }
+}
+
+// The ways worth trying to move an award. A cost is linear between its discounts' thresholds, so
+// only the ends of those stretches are tried, and not every count of packs.
+fn transfers(from: Supplier, to: Supplier, award: Award) -> List<Transfer> {
+  own = from.offers[award.item] else panic("an award has an offer")
+  other = to.offers[award.item] else return []
+  floors = [0] + own.quote.discounts.map(discount => discount.from_packs)
+
+  var options = List<Transfer>()
+  for floor in floors {
+    for added in amounts_to_try(other, award.wanted - own.quote.units_in(floor)) {
+      rest = max(award.wanted - other.quote.units_in(added), 0)
+      kept = max(floor, own.quote.packs_toward(rest))
+      if kept >= award.packs { continue }
+      released = from.terms.award_cost(own) - from.terms.goods_cost(own.quote, kept)
+      extra = to.terms.goods_cost(other.quote, other.awarded + added) - to.terms.award_cost(other)
+      options.push(Transfer { item: award.item, kept, added, saving: released - extra })
+    }
+  }
+
+  options
+}
+
+// How many more packs a rival might send in place of these units: enough for them all, one fewer in
+// case the last would be mostly spare, or enough to reach one of its discounts.
+fn amounts_to_try(offer: Offer, units: i128) -> List<Int> {
+  if units <= 0 { return [] }
+  stock_left = offer.quote.stock - offer.awarded
+  enough = min(offer.quote.packs_toward(units), stock_left)
+  to_discounts = offer.quote.discounts.map(discount => discount.from_packs - offer.awarded)
+  ([enough, enough - 1] + to_discounts).filter(packs => 1 <= packs <= stock_left)
+}

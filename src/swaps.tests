@@ -1,0 +1,149 @@
+import ./comparison { Heading, Item }
+import ./quote { Discount, Quote }
+import ./samples { cell, coast, delta, euro, flood, in_dollars, packs_of, tarpaulins }
+import ./worlds { World }
+
+// Two items that each need 100 units, and two suppliers with these delivery charges.
+fn two_suppliers(chosen_delivery: money.Price, rival_delivery: money.Price) -> Comparison {
+  var bids = Comparison(Heading { title: "Test", currency: "USD", deadline: 5 })
+  for at in 0..2 {
+    bids.put_item(at, Item { name: "Item {at}", unit: "units", need: 100 })
+  }
+
+  bids.put_supplier(0, in_dollars("Chosen", chosen_delivery, 1))
+  bids.put_supplier(1, in_dollars("Rival", rival_delivery, 5))
+  bids
+}
+
+fn award_over(edit bids: Comparison, item: Size, own: Quote, packs: Packs, other: Quote) {
+  bids.put_quote(cell(item, 0), own)
+  bids.put_quote(cell(item, 1), other)
+  bids.award(cell(item, 0), packs)
+}
+
+fn savings(bids: Comparison) -> List<Cents> { find(bids).map(swap => swap.saving) }
+
+test "a cheaper rival with stock for part of an award counts, and a late one doesn't" {
+  var bids = flood()
+  bids.award(cell(tarpaulins, delta), 200)
+  transfer = Transfer { item: tarpaulins, kept: 80, added: 60, saving: 1_800_00 }
+  expect find(bids)
+    == [Swap { chosen: delta, rival: coast, transfers: [transfer], saving: 1_600_00 }]
+
+  bids.set_heading(Heading { ..bids.heading, deadline: 6 })
+  expect find(bids).map(swap => swap.rival) == [coast, euro]
+}
+
+test "a cheaper rival whose stock is all awarded wasn't passed over" {
+  var bids = flood()
+  bids.award(cell(tarpaulins, coast), 60)
+  bids.award(cell(tarpaulins, delta), 80)
+  expect find(bids).is_empty()
+}
+
+test "a lower price that its delivery charge cancels is a tie, and not cheaper" {
+  var bids = two_suppliers(0, 10)
+  award_over(edit bids, 0, packs_of(1, 1, 100), 100, packs_of(1, 0.9, 100))
+  expect find(bids).is_empty()
+
+  // A second item shares that charge.
+  award_over(edit bids, 1, packs_of(1, 1, 100), 100, packs_of(1, 0.9, 100))
+  expect savings(bids) == [10_00]
+}
+
+test "dearer goods are cheaper if they save the whole delivery" {
+  var bids = two_suppliers(50, 0)
+  for item in 0..2 {
+    award_over(edit bids, item, packs_of(1, 1, 100), 100, packs_of(1, 1.1, 100))
+  }
+
+  expect savings(bids) == [30_00]
+}
+
+test "spare units in a last pack needn't be replaced, but a surplus of whole packs does" {
+  var bids = two_suppliers(0, 0)
+  award_over(edit bids, 0, packs_of(30, 30, 10), 4, packs_of(50, 55, 10))
+  expect savings(bids) == [10_00]
+  bids.award(cell(0, 0), 5)
+  expect find(bids).is_empty()
+}
+
+test "a rival's large pack can replace part of an award" {
+  var bids = two_suppliers(0, 0)
+  award_over(edit bids, 0, packs_of(1, 1, 100), 100, packs_of(90, 72, 10))
+  expect find(bids)[0].transfers == [Transfer { item: 0, kept: 10, added: 1, saving: 18_00 }]
+}
+
+test "a move can stop where the chosen supplier's discount would be lost" {
+  var bids = two_suppliers(0, 0)
+  discounts: List<Discount> = [Discount { from_packs: 80, deal: :percent_off(50) }]
+  award_over(edit bids, 0, Quote { ..packs_of(1, 2, 100), discounts }, 100, packs_of(1, 0.9, 40))
+  expect find(bids)[0].transfers == [Transfer { item: 0, kept: 80, added: 20, saving: 2_00 }]
+}
+
+fn awarded(bids: Comparison, item: Size, supplier: Size) -> Packs {
+  bids.offer(cell(item, supplier))?.awarded else 0
+}
+
+test "a swap can be made, saves what it says, and adds to no shortfall" (world: World) {
+  bids = world.build()
+  for swap in find(bids) {
+    var after = copy bids
+    for transfer in swap.transfers {
+      item = transfer.item
+      expect transfer.kept < awarded(bids, item, swap.chosen) and transfer.added > 0
+      after.award(cell(item, swap.chosen), transfer.kept)
+      after.award(cell(item, swap.rival), awarded(bids, item, swap.rival) + transfer.added)
+    }
+
+    expect world.suppliers[swap.rival].day <= worlds.deadline
+    expect swap.saving > 0 and bids.full_cost() - after.full_cost() == swap.saving
+    for item in 0..3 { expect after.shortfall(item) <= bids.shortfall(item) }
+  }
+}
+
+// Moves the whole of each award in `items` to a rival, in the fewest packs, if it has the stock.
+fn moved(bids: Comparison, chosen: Size, rival: Size, items: [Int]) -> Comparison? {
+  var after = copy bids
+  for item in items {
+    own = try bids.offer(cell(item, chosen))
+    other = try bids.offer(cell(item, rival))
+    packs = other.awarded + (own.awarded * own.quote.pack_size).ceil_div(other.quote.pack_size)
+    after.award(cell(item, chosen), 0)
+    after.award(cell(item, rival), packs) catch _ { return none }
+  }
+
+  after
+}
+
+fn saving_found(bids: Comparison, chosen: Size, rival: Size) -> Cents {
+  find(bids).first_where(swap => swap.chosen == chosen and swap.rival == rival)?.saving else 0
+}
+
+test "no set of whole awards can be moved for a greater saving" (world: World) {
+  bids = world.build()
+  subsets: List<List<Int>> = [[0], [1], [2], [0, 1], [0, 2], [1, 2], [0, 1, 2]]
+  for (chosen, rival) in [(0, 1), (1, 0), (2, 0)] {
+    if world.suppliers[rival].day > worlds.deadline { continue }
+    found = saving_found(bids, chosen, rival)
+    for items in subsets {
+      after = moved(bids, chosen, rival, items) else continue
+      expect bids.full_cost() - after.full_cost() <= found
+    }
+  }
+}
+
+test "between equal packs, no part of an award can be moved for a greater saving" (drawn: World) {
+  var world = copy drawn
+  world.suppliers[1].day = worlds.deadline
+  world.suppliers[1].offers[0].size = world.suppliers[0].offers[0].size
+  bids = world.build()
+  other = bids.offer(cell(0, 1)) else return
+  found = saving_found(bids, 0, 1)
+  for packs in 1..=min(awarded(bids, 0, 0), other.quote.stock - other.awarded) {
+    var after = copy bids
+    after.award(cell(0, 0), awarded(bids, 0, 0) - packs)
+    after.award(cell(0, 1), other.awarded + packs)
+    expect bids.full_cost() - after.full_cost() <= found
+  }
+}
