@@ -1,14 +1,14 @@
 // Everything that the officer has entered, and the full cost and shortfalls that follow from it.
 import unicode
 import ./money { Cents, Currency, Rate }
-import ./offer { Offer }
+import ./offer { Offer, Reason, Words }
 import ./quote { Packs, Quote, Units }
-import ./supplier { Day, Name, Supplier, Terms }
+import ./supplier { Day, Supplier, Terms }
 
 // Costs are compared in `currency`.
-pub data Heading { title: Name, currency: Currency, deadline: Day }
+pub data Heading { title: Words, currency: Currency, deadline: Day }
 
-pub data Item { name: Name, unit: Name, need: Units }
+pub data Item { name: Words, unit: Words, need: Units }
 
 // A position in the grid.
 pub data Cell { item: Size, supplier: Size }
@@ -147,4 +147,9 @@ pub fn Comparison.remove_quote(edit self, cell: Cell) {
 pub fn Comparison.award(edit self, cell: Cell, packs: Packs) {
   edit offer = @suppliers[cell.supplier].offers[cell.item] else fail Refusal.no_quote
   offer.award(packs)
+}
+
+pub fn Comparison.give_reason(edit self, cell: Cell, take reason: Reason) {
+  edit offer = @suppliers[cell.supplier].offers[cell.item] else fail Refusal.no_quote
+  offer.reason = reason
 }

@@ -1,7 +1,17 @@
 // A cell of the grid: a quote, and how many of its packs have been awarded.
 import ./quote { Packs, Quote }
 
-pub type Offer { pub readonly quote: Quote, pub readonly awarded: Packs = 0 }
+// Why an award was made despite the cheaper offers of `rivals`. It doesn't excuse passing over
+// anyone else, whose quote may have come in since.
+pub data Reason { text: Words, rivals: List<Text> }
+
+pub type Words = Text where not it.is_blank(), "can't be blank"
+
+pub type Offer {
+  pub readonly quote: Quote,
+  pub readonly awarded: Packs = 0,
+  pub reason: Reason? = none,
+}
   claim @awarded <= @quote.stock
 
 pub data OverStock { awarded: Packs, stock: Packs }
@@ -15,6 +25,7 @@ pub fn Offer.award(edit self, packs: Packs) {
 
   if packs > @quote.stock { fail OverStock { awarded: packs, stock: @quote.stock } }
   @awarded = packs
+  if packs == 0 { @reason = none }
 }
 
 // A quote with less stock than the award is refused, so that an award never shrinks unnoticed.

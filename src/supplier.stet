@@ -1,14 +1,12 @@
 // A column of the grid: a supplier's terms and offers, and what the order from them costs.
 import ./money { Cents, Currency, Price, Rate }
-import ./offer { Offer }
+import ./offer { Offer, Words }
 import ./quote { Packs, Quote }
-
-pub type Name = Text where not it.is_blank(), "can't be blank"
 
 // Days from the order.
 pub type Day = Size
 
-pub data Terms { name: Name, currency: Currency, rate: Rate, delivery: Price, arrival_day: Day }
+pub data Terms { name: Words, currency: Currency, rate: Rate, delivery: Price, arrival_day: Day }
 
 // `offers` has a place for each of the comparison's items, which is none if it wasn't quoted.
 pub data Supplier { terms: Terms, offers: List<Offer?> }
