@@ -2,8 +2,11 @@
 //
 // The ranges are as wide as they can be while price × discount × packs × rate fits in an i128.
 
+pub type Thousandths = Decimal(3)
+pub type Millionths = Decimal(6)
+
 // A price or a charge in a supplier's currency. Dinars need the third place.
-pub type Price = Decimal(3) where 0 <= it < 10_000_000_000
+pub type Price = Thousandths where 0 <= it < 10_000_000_000
 
 // An amount in a supplier's currency that hasn't been rounded, in ten-millionths. That's fine
 // enough for any Price less a percentage with two places.
@@ -13,7 +16,7 @@ pub type Unrounded = i128 where 0 <= it <= 10_000_000_000_000_000_000_000_000
 pub type Cents = i128
 
 pub type Currency = Text where is_currency_code(it)
-pub type RateAmount = Decimal(6) where 0 < it <= 10_000_000
+pub type RateAmount = Millionths where 0 < it <= 10_000_000
 
 // `foreign` in a supplier's currency is worth `home` in the comparison's. Both sides are kept, so
 // that a rate can be given either way round, and is never rounded by being inverted.

@@ -6,7 +6,8 @@ pub const max_units = 999_999_999
 
 pub type Packs = Int where 0 <= it <= max_packs
 pub type Units = Int where 1 <= it <= max_units
-pub type Percent = Decimal(2) where 0 <= it <= 100
+pub type Hundredths = Decimal(2)
+pub type Percent = Hundredths where 0 <= it <= 100
 
 pub type Deal = percent_off(Percent) | pack_price(Price)
 
