@@ -31,7 +31,9 @@ pub type Comparison {
     if supplier.terms.currency == @heading.currency { supplier.terms.rate == money.par }
   }
 
-pub type Refusal = name_taken(Text) | no_quote | currency_in_use(Currency)
+pub data NameTaken { name: Text }
+pub data CurrencyInUse {}
+pub data NoQuote {}
 
 pub fn Comparison.new(take heading: Heading) -> Comparison { Comparison { heading } }
 
@@ -81,9 +83,7 @@ pub fn Comparison.rate_for(self, currency: Str) -> Rate? {
 
 // Every rate is into the comparison's currency, so that's fixed once there's a supplier.
 pub fn Comparison.set_heading(edit self, take heading: Heading) {
-  if heading.currency != @heading.currency and not @suppliers.is_empty() {
-    fail Refusal.currency_in_use(@heading.currency)
-  }
+  if heading.currency != @heading.currency and not @suppliers.is_empty() { fail CurrencyInUse {} }
 
   @heading = heading
 }
@@ -92,7 +92,7 @@ pub fn Comparison.set_heading(edit self, take heading: Heading) {
 fn check_name(name: Str, names: [Text], position: Size) {
   for at, other in names {
     if at != position and unicode.name_key(other) == unicode.name_key(name) {
-      fail Refusal.name_taken(other)
+      fail NameTaken { name: other }
     }
   }
 }
@@ -145,11 +145,11 @@ pub fn Comparison.remove_quote(edit self, cell: Cell) {
 }
 
 pub fn Comparison.award(edit self, cell: Cell, packs: Packs) {
-  edit offer = @suppliers[cell.supplier].offers[cell.item] else fail Refusal.no_quote
+  edit offer = @suppliers[cell.supplier].offers[cell.item] else fail NoQuote {}
   offer.award(packs)
 }
 
 pub fn Comparison.give_reason(edit self, cell: Cell, take reason: Reason) {
-  edit offer = @suppliers[cell.supplier].offers[cell.item] else fail Refusal.no_quote
+  edit offer = @suppliers[cell.supplier].offers[cell.item] else panic("an award has a quote")
   offer.reason = reason
 }

@@ -25,7 +25,7 @@ test "late goods are paid for, but don't meet the need" {
 
 test "an award needs a quote" {
   var bids = flood()
-  expect bids.award(cell(buckets, coast), 1) fails Refusal.no_quote
+  expect bids.award(cell(buckets, coast), 1) fails NoQuote {}
 }
 
 test "a new rate applies to everyone who quotes in that currency" {
@@ -38,15 +38,12 @@ test "a new rate applies to everyone who quotes in that currency" {
 
 test "the comparison's currency can't change under its rates" {
   var bids = flood()
-  expect bids.set_heading(Heading {
-    ..bids.heading,
-    currency: "EUR",
-  }) fails Refusal.currency_in_use("USD")
+  expect bids.set_heading(Heading { ..bids.heading, currency: "EUR" }) fails CurrencyInUse {}
 }
 
 test "a supplier can't be entered twice, which would charge their delivery twice" {
   var bids = flood()
-  expect bids.put_supplier(3, in_dollars("DELTA", 150, 5)) fails Refusal.name_taken("Delta")
+  expect bids.put_supplier(3, in_dollars("DELTA", 150, 5)) fails NameTaken { name: "Delta" }
   bids.put_supplier(delta, in_dollars("DELTA", 150, 5))
 }
 
