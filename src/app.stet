@@ -1,11 +1,15 @@
 // The state of the interface, and what the officer can do to it. There are no ports here.
 import ./comparison { Cell, Comparison, Heading }
 import ./entry
+import ./form { Field, Form }
 import ./offer
 import ./review { Review }
 import ./quote
 
 pub type Notice = info(Text) | warning(Text)
+
+// `problem` is why the form was last refused.
+pub type Dialog = form(Form, problem: form.Problem?) | help
 
 pub data App {
   // This is Frozen because the App is copied at every key.
@@ -14,13 +18,17 @@ pub data App {
   // The award that's being typed into the selected cell.
   typed: Text = "",
   notice: Notice? = none,
+  dialog: Dialog? = none,
 }
 
 pub fn App.new(take bids: Comparison) -> App { App { review: Frozen.of(Review(bids)) } }
 
 // What's shown when there's no saved comparison.
 pub fn App.first_run() -> App {
-  App(Comparison(Heading { title: "Emergency purchase", currency: "USD", deadline: 7 }))
+  heading = Heading { title: "Emergency purchase", currency: "USD", deadline: 7 }
+  var app = App(Comparison(heading))
+  app.open(form.for_heading(heading))
+  app
 }
 
 pub fn App.bids(self) -> read Comparison { @review.bids }
@@ -68,4 +76,21 @@ pub fn App.award(edit self, packs: quote.Packs) {
 
   @typed.clear()
   @change(bids)
+}
+
+pub fn App.open(edit self, take opened: Form) { @dialog = :form(opened, none) }
+
+// Makes the open form's change and closes it, or else returns the field that needs correcting.
+pub fn App.submit_form(edit self) -> Field? {
+  some(:form(filled, _)) = @dialog else panic("a form is open")
+  bids = filled.submit(@review) catch problem {
+    @dialog = :form(filled, problem)
+    return problem.field
+  }
+
+  if filled.subject is :item(at) { @cursor.item = at }
+  if filled.subject is :supplier(at) { @cursor.supplier = at }
+  @dialog = none
+  @change(bids)
+  none
 }

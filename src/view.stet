@@ -2,6 +2,8 @@
 import extra/term_ui as ui
 import extra/tui
 import ./app { App }
+import ./dialogs
+import ./form
 import ./grid { bad, faint, good, strong }
 import ./wording
 
@@ -10,7 +12,7 @@ import ./wording
 pub fn show(edit app: App) {
   ui.intercept_keys(event => {
     app.notice = none
-    type_into_cell(edit app, event)
+    app.dialog is none and type_into_cell(edit app, event)
   })
 
   title_line(app)
@@ -20,7 +22,7 @@ pub fn show(edit app: App) {
   notice_line(app)
   moving_keys(edit app)
   if app.typed.is_empty() { command_keys(edit app) } else { typing_keys(edit app) }
-  ui.key_help()
+  if app.dialog is none { ui.key_help() } else { dialogs.show(edit app) }
 }
 
 // Once a number has begun, every character goes into it. So "2.5" is refused, and isn't taken for
@@ -51,6 +53,22 @@ fn typing_keys(edit app: App) {
 
 fn command_keys(edit app: App) {
   if ui.is_pressed(:delete) { app.award(0) }
+  if ui.is_pressed(:char('i'), help: "item") {
+    app.open(form.for_item(app.bids(), app.bids().items.size))
+  }
+
+  if ui.is_pressed(:char('s'), help: "supplier") {
+    app.open(form.for_supplier(app.bids(), app.bids().suppliers.size))
+  }
+
+  if app.selected() is some(cell) and ui.is_pressed(:enter, help: "quote") {
+    app.open(form.for_quote(app.bids(), cell))
+  }
+
+  if ui.is_pressed(:char('I')) { app.open(form.for_item(app.bids(), app.cursor.item)) }
+  if ui.is_pressed(:char('S')) { app.open(form.for_supplier(app.bids(), app.cursor.supplier)) }
+  if ui.is_pressed(:char('t')) { app.open(form.for_heading(app.bids().heading)) }
+  if ui.is_pressed(:char('?'), help: "help") { app.dialog = :help }
   if ui.is_pressed(:char('q'), help: "quit") { ui.quit() }
 }
 
@@ -82,6 +100,8 @@ fn notice_line(app: App) {
 }
 
 fn next_step(app: App) -> Str {
-  if app.selected() is none { return "" }
+  if app.bids().items.is_empty() { return "Press i to add an item that's needed." }
+  cell = app.selected() else return "Press s to add a supplier."
+  if app.bids().offer(cell) is none { return "Press Enter to add this supplier's quote." }
   "Type the packs to award. Arrows move, and Delete clears."
 }

@@ -62,3 +62,35 @@ test "a grid that doesn't fit is shown a page at a time" {
   screen = desk.press("{up}{right}{right}{right}")
   expect screen.contains("Suppliers 3-3 of 3") and screen.contains("Euro")
 }
+
+test "a comparison is entered from nothing" {
+  var desk = desk_with(App.first_run())
+  expect desk.press("\x15Flood\r\r\x7f5\r").contains("Press i to add an item")
+  expect desk.press("iSoap\rbars\r5000\r").contains("Press s to add a supplier")
+  expect desk.press("sCoast\rkes\r125 KES = 1 USD\r25000\r3\r").contains("Press Enter to add")
+  expect desk.press("\r48\r2400\r200\r100=5%\r").contains("0 of 200 packs")
+  expect desk.press("105\r").contains("Full cost 2,115.20 USD   Need met by day 5")
+}
+
+test "a form that's refused says why, and goes back to the field" {
+  var desk = desk_with(App(flood()))
+  expect desk.press("sInland\rUSD\r\rfree\r2\r").contains("Type an amount")
+  expect desk.session.focused_name() == "delivery"
+  expect desk.press("\x150\r\r").contains("Suppliers 4-4 of 4")
+}
+
+test "a form that's canceled changes nothing" {
+  var desk = desk_with(App(flood()))
+  _ = desk.press("Schanged\r")
+  _ = desk.press(escape)
+  expect desk.app.dialog is none and desk.app.bids() == flood()
+}
+
+test "a later arrival day takes an award out of the need" {
+  expect screen_after("60\rS\r\r\r\r\x7f6\r").contains("short 1,000 of 1,000")
+}
+
+test "the help fits the screen" {
+  screen = screen_after("?")
+  expect screen.contains("Arrows") and screen.contains("close")
+}

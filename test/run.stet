@@ -29,7 +29,9 @@ fn main() {
   :started(child) = exec.start(program, options) else panic("it didn't start")
   terminal = Exec.stream(child, :input) else panic("it has no terminal")
   var screen = tui.Pane.new(80, 24, 0)
-  wait_for(terminal, edit screen, "Full cost 0.00")
+  wait_for(terminal, edit screen, "Deadline day")
+  terminal.add("\r\r\r".bytes)
+  wait_for(terminal, edit screen, "quit")
   terminal.add("q".bytes)
 
   // Read to the end, since it can't end while the terminal's buffer is full.

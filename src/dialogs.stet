@@ -1,0 +1,85 @@
+// The boxes that open over the grid.
+import extra/term_ui as ui
+import ./app { App }
+import ./form { Form, Problem }
+import ./grid { bad, faint, strong }
+
+const dialog_width = 76
+const label_width = 17
+const reason_rows = 5
+
+const keys: [(Str, Str)] = [
+  ("Arrows", "move around the grid"),
+  ("0 to 9", "type the packs to award, and then Enter or an arrow"),
+  ("Delete", "clear the award"),
+  ("Enter", "add or change the quote in this cell"),
+  ("i, I", "add an item, or change this one"),
+  ("s, S", "add a supplier, or change this one's terms and rate"),
+  ("t", "change the title or the deadline"),
+  ("q", "quit"),
+]
+
+const legend = """
+  "Each" is the delivered cost of a unit if that offer alone met the need, as far as its stock goes. A delivery charge in brackets isn't being paid.
+  """
+
+pub fn show(edit app: App) {
+  match app.dialog {
+    some(:form(..)) => form_dialog(edit app)
+    some(:help) => help_dialog(edit app)
+    none => {}
+  }
+}
+
+fn form_dialog(edit app: App) {
+  some(:form(opened, _)) = app.dialog else panic("a form is open")
+  title = copy opened.title
+  ui.dialog("form", title, width: :at_most(dialog_width), () => {
+    var is_finished = false
+    if edit app.dialog is some(:form(draft, problem)) { is_finished = fields(edit draft, problem) }
+    if is_finished and app.submit_form() is some(wrong) { ui.focus(wrong.name) }
+    if ui.is_pressed(:escape) { app.dialog = none }
+    ui.label("Enter: next field, or save at the last.  Ctrl-U: clear.  Esc: cancel.", style: faint)
+  })
+}
+
+// Returns true when Enter is pressed in the last field.
+fn fields(edit draft: Form, problem: Problem?) -> Bool {
+  order = draft.answers.keys()
+  var is_finished = false
+  for at, field in order {
+    edit text = draft.answers.get(field) else panic("it's one of the form's fields")
+    ui.row(() => {
+      style = if problem?.field == field { bad } else { strong }
+      ui.label(field.label, style: style, width: :fixed(label_width))
+      if ui.text_input(
+        field.name,
+        edit text,
+        max_rows: if field is :reason { reason_rows } else { 1 },
+      ) {
+        if order.get(at + 1) is some(next) { ui.focus(next.name) } else { is_finished = true }
+      }
+    })
+  }
+
+  ui.separator()
+  ui.label(order.first_where(field => ui.has_focus(field.name))?.hint else "")
+  if problem is some(found) { ui.text("{found.field.label}: {found.message}", style: bad) }
+  is_finished
+}
+
+fn help_dialog(edit app: App) {
+  ui.dialog("help", "Keys", width: :at_most(dialog_width), () => {
+    for (key, action) in keys {
+      ui.row(() => {
+        ui.label(key, style: strong, width: :fixed(8))
+        ui.label(action)
+      })
+    }
+
+    ui.separator()
+    ui.text(legend)
+    if ui.is_pressed(:escape, help: "close") { app.dialog = none }
+    ui.key_help()
+  })
+}
