@@ -38,6 +38,7 @@ pub fn App.selected(self) -> Cell? {
   if @bids().items.is_empty() or @bids().suppliers.is_empty() { none } else { @cursor }
 }
 
+pub fn App.inform(edit self, message: Str) { @notice = :info(message) }
 pub fn App.warn(edit self, message: Str) { @notice = :warning(message) }
 
 // Every change to the comparison comes through here.
@@ -93,4 +94,14 @@ pub fn App.submit_form(edit self) -> Field? {
   @dialog = none
   @change(bids)
   none
+}
+
+// Asks about the selected award if it passes over a cheaper offer, and otherwise about the first
+// one that still needs a reason.
+pub fn App.ask_for_reason(edit self) {
+  if @review.alternatives(@cursor).is_empty() {
+    @cursor = @review.unexplained().first() else return @inform("No reason is needed.")
+  }
+
+  @open(form.for_reason(@bids(), @cursor))
 }

@@ -2,7 +2,7 @@
 import extra/term_ui as ui
 import ./app { App }
 import ./form { Form, Problem }
-import ./grid { bad, faint, strong }
+import ./grid { bad, caution, faint, strong }
 
 const dialog_width = 76
 const label_width = 17
@@ -15,13 +15,16 @@ const keys: [(Str, Str)] = [
   ("Enter", "add or change the quote in this cell"),
   ("i, I", "add an item, or change this one"),
   ("s, S", "add a supplier, or change this one's terms and rate"),
+  ("r", "write the reason for passing over a cheaper offer"),
   ("t", "change the title or the deadline"),
   ("q", "quit"),
 ]
 
-const legend = """
-  "Each" is the delivered cost of a unit if that offer alone met the need, as far as its stock goes. A delivery charge in brackets isn't being paid.
-  """
+const legend: [(Str, Str)] = [
+  ("each", "a unit's delivered cost, if that offer alone were ordered"),
+  ("(9.00)", "a delivery charge that isn't being paid"),
+  ("! or *", "a cheaper offer was passed over: ! still needs its reason"),
+]
 
 pub fn show(edit app: App) {
   match app.dialog {
@@ -33,14 +36,24 @@ pub fn show(edit app: App) {
 
 fn form_dialog(edit app: App) {
   some(:form(opened, _)) = app.dialog else panic("a form is open")
-  title = copy opened.title
+  (title, is_reason) = (copy opened.title, opened.subject is :reason(_))
   ui.dialog("form", title, width: :at_most(dialog_width), () => {
+    if is_reason { rivals(app) }
     var is_finished = false
     if edit app.dialog is some(:form(draft, problem)) { is_finished = fields(edit draft, problem) }
     if is_finished and app.submit_form() is some(wrong) { ui.focus(wrong.name) }
     if ui.is_pressed(:escape) { app.dialog = none }
     ui.label("Enter: next field, or save at the last.  Ctrl-U: clear.  Esc: cancel.", style: faint)
   })
+}
+
+// A reason answers all of these, so they're all shown.
+fn rivals(app: App) {
+  for alternative in app.review.alternatives(app.cursor) {
+    ui.text(alternative.describe(app.bids().heading.currency), style: caution)
+  }
+
+  ui.separator()
 }
 
 // Returns true when Enter is pressed in the last field.
@@ -70,16 +83,19 @@ fn fields(edit draft: Form, problem: Problem?) -> Bool {
 
 fn help_dialog(edit app: App) {
   ui.dialog("help", "Keys", width: :at_most(dialog_width), () => {
-    for (key, action) in keys {
-      ui.row(() => {
-        ui.label(key, style: strong, width: :fixed(8))
-        ui.label(action)
-      })
-    }
-
+    definitions(keys)
     ui.separator()
-    ui.text(legend)
+    definitions(legend)
     if ui.is_pressed(:escape, help: "close") { app.dialog = none }
     ui.key_help()
   })
+}
+
+fn definitions(lines: [(Str, Str)]) {
+  for (term, meaning) in lines {
+    ui.row(() => {
+      ui.label(term, style: strong, width: :fixed(8))
+      ui.label(meaning)
+    })
+  }
 }

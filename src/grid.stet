@@ -111,4 +111,9 @@ fn draw_cell(edit frame: Frame, left: Int, row: Int, app: App, cell: Cell) {
   if is_selected and not app.typed.is_empty() { (award, style) = ("{app.typed}_", strong) }
   put_in_column(edit frame, left, row, award, Style { ..style, reverse: is_selected })
   put_in_column(edit frame, left, row + 1, unit_cost, Style { reverse: is_selected })
+  if app.review.needs_reason(cell) {
+    frame.put(left, row + 1, "!", Style { ..caution, reverse: is_selected })
+  } else if not app.review.alternatives(cell).is_empty() {
+    frame.put(left, row + 1, "*", Style { ..good, reverse: is_selected })
+  }
 }

@@ -2,9 +2,10 @@
 import extra/term_ui as ui
 import extra/tui
 import ./app { App }
+import ./details
 import ./dialogs
 import ./form
-import ./grid { bad, faint, good, strong }
+import ./grid { bad, caution, faint, good, strong }
 import ./wording
 
 // This runs again after every key or timer, so change the state only inside a handler, such as
@@ -18,6 +19,10 @@ pub fn show(edit app: App) {
   title_line(app)
   ui.canvas((edit frame) => grid.draw(edit frame, app))
   ui.separator()
+  ui.column(height: :fixed(details.rows), () => {
+    if app.selected() is some(cell) { details.show(app.review, cell) }
+  })
+
   summary_line(app)
   notice_line(app)
   moving_keys(edit app)
@@ -68,6 +73,7 @@ fn command_keys(edit app: App) {
   if ui.is_pressed(:char('I')) { app.open(form.for_item(app.bids(), app.cursor.item)) }
   if ui.is_pressed(:char('S')) { app.open(form.for_supplier(app.bids(), app.cursor.supplier)) }
   if ui.is_pressed(:char('t')) { app.open(form.for_heading(app.bids().heading)) }
+  if ui.is_pressed(:char('r'), help: "reason") { app.ask_for_reason() }
   if ui.is_pressed(:char('?'), help: "help") { app.dialog = :help }
   if ui.is_pressed(:char('q'), help: "quit") { ui.quit() }
 }
@@ -88,6 +94,11 @@ fn summary_line(app: App) {
       wording.verdict(bids),
       style: if wording.short_item_count(bids) > 0 { bad } else { good },
     )
+
+    missing = app.review.unexplained().size
+    if missing > 0 {
+      ui.label("{missing.with_noun("reason", "reasons")} needed", style: caution)
+    }
   })
 }
 

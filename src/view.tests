@@ -94,3 +94,22 @@ test "the help fits the screen" {
   screen = screen_after("?")
   expect screen.contains("Arrows") and screen.contains("close")
 }
+
+test "the working shows a discount only while it's earned" {
+  expect screen_after("").contains("10 sheets for 12,500.00 KES; 10% off from 50 packs")
+  expect screen_after("").contains("60 packs (600 sheets) would cost 5,600.00 USD delivered")
+  expect screen_after("50\r").contains("50 packs (500 sheets) for 4,500.00 USD, 10% off\n")
+  expect screen_after("50\r49\r").contains("49 packs (490 sheets) for 4,900.00 USD\n")
+}
+
+test "passing over a cheaper offer asks for a reason" {
+  var desk = desk_with(App(flood()))
+  marked = desk.press("{right}200\r")
+  expect marked.contains("Coast saves 1,600.00 USD") and marked.contains("1 reason needed")
+
+  // From another cell, r goes to the award that needs it. A blank reason won't do.
+  expect desk.press("{down}r \r").contains("Why Delta for Tarpaulins?")
+  explained = desk.press("Coast's sample tore.\r")
+  expect explained.contains("Reason   Coast's sample tore.") and not explained.contains("1 reason")
+  expect desk.press("{down}r").contains("No reason is needed.")
+}

@@ -1,6 +1,9 @@
 // Phrases that the screen and the export share.
-import ./comparison { Comparison }
+import ./comparison { Comparison, Item }
+import ./entry
 import ./money
+import ./quote { Deal, Packs, Quote }
+import ./supplier { Terms }
 
 pub fn count(number: i128) -> Text { number.text().with_commas() }
 
@@ -22,4 +25,26 @@ pub fn verdict(bids: Comparison) -> Text {
   if bids.items.is_empty() { return "No items yet" }
   if short == 0 { return "Need met by day {bids.heading.deadline}" }
   "{short.with_noun("item", "items")} short on day {bids.heading.deadline}"
+}
+
+pub fn deal(offered: Deal) -> Text {
+  match offered {
+    :percent_off(_) => "{entry.deal_text(offered)} off"
+    :pack_price(_) => "{entry.deal_text(offered).with_commas()} a pack"
+  }
+}
+
+// For example, "10 sheets for 12,500.00 KES; 10% off from 50 packs".
+pub fn quoted(quote: Quote, item: Item, terms: Terms) -> Text {
+  price = money.price_text(quote.pack_price).with_commas()
+  var text = "{quote.pack_size.with_commas()} {item.unit} for {price} {terms.currency}"
+  for discount in quote.discounts {
+    text.add("; {deal(discount.deal)} from {discount.from_packs.with_noun("pack", "packs")}")
+  }
+
+  text
+}
+
+pub fn packs_and_units(quote: Quote, packs: Packs, item: Item) -> Text {
+  "{packs.with_noun("pack", "packs")} ({count(quote.units_in(packs))} {item.unit})"
 }
