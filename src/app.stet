@@ -9,11 +9,15 @@ import ./quote
 pub type Notice = info(Text) | warning(Text)
 
 // `problem` is why the form was last refused.
-pub type Dialog = form(Form, problem: form.Problem?) | help
+pub type Dialog = form(Form, problem: form.Problem?) | removal | help
+
+pub type Removable = quote | item | supplier
 
 pub data App {
   // This is Frozen because the App is copied at every key.
   review: Frozen<Review>,
+  // The comparison as it was before each change, for undo.
+  past: List<Frozen<Comparison>> = [],
   cursor: Cell = Cell { item: 0, supplier: 0 },
   // The award that's being typed into the selected cell.
   typed: Text = "",
@@ -42,16 +46,35 @@ pub fn App.inform(edit self, message: Str) { @notice = :info(message) }
 pub fn App.warn(edit self, message: Str) { @notice = :warning(message) }
 
 // Every change to the comparison comes through here.
-fn App.change(edit self, take bids: Comparison) { @review = Frozen.of(Review(bids)) }
+fn App.change(edit self, take bids: Comparison) {
+  if bids == @bids() { return }
+  @past.push(Frozen.of(@bids()))
+  @show(bids)
+}
+
+fn App.show(edit self, take bids: Comparison) {
+  @review = Frozen.of(Review(bids))
+  @put_cursor(@cursor.item, @cursor.supplier)
+}
+
+pub fn App.undo(edit self) {
+  before = @past.pop() else return @inform("There's nothing to undo.")
+  @show(before)
+  @inform("The last change is undone.")
+}
+
+// The cursor stops at the edges of the grid.
+fn App.put_cursor(edit self, item: Int, supplier: Int) {
+  @cursor = Cell {
+    item: item.clamp(0, max(@bids().items.size - 1, 0)),
+    supplier: supplier.clamp(0, max(@bids().suppliers.size - 1, 0)),
+  }
+}
 
 // As in a spreadsheet, leaving a cell enters what was typed in it.
 pub fn App.move(edit self, rows: Int, columns: Int) {
   if not @typed.is_empty() { @enter_award() }
-  if not @typed.is_empty() { return }
-  @cursor = Cell {
-    item: (@cursor.item + rows).clamp(0, max(@bids().items.size - 1, 0)),
-    supplier: (@cursor.supplier + columns).clamp(0, max(@bids().suppliers.size - 1, 0)),
-  }
+  if @typed.is_empty() { @put_cursor(@cursor.item + rows, @cursor.supplier + columns) }
 }
 
 pub fn App.type_text(edit self, text: Str) {
@@ -104,4 +127,18 @@ pub fn App.ask_for_reason(edit self) {
   }
 
   @open(form.for_reason(@bids(), @cursor))
+}
+
+// Removes the quote, the row or the column at the cursor, along with its awards.
+pub fn App.remove(edit self, what: Removable) {
+  var bids = copy @bids()
+  match what {
+    :quote => bids.remove_quote(@cursor)
+    :item => bids.remove_item(@cursor.item)
+    :supplier => bids.remove_supplier(@cursor.supplier)
+  }
+
+  @dialog = none
+  @change(bids)
+  @inform("The {what.name} is removed. Press u to undo that.")
 }

@@ -17,6 +17,8 @@ const keys: [(Str, Str)] = [
   ("s, S", "add a supplier, or change this one's terms and rate"),
   ("r", "write the reason for passing over a cheaper offer"),
   ("t", "change the title or the deadline"),
+  ("d", "remove this quote, item or supplier"),
+  ("u", "undo the last change"),
   ("q", "quit"),
 ]
 
@@ -29,6 +31,7 @@ const legend: [(Str, Str)] = [
 pub fn show(edit app: App) {
   match app.dialog {
     some(:form(..)) => form_dialog(edit app)
+    some(:removal) => removal_dialog(edit app)
     some(:help) => help_dialog(edit app)
     none => {}
   }
@@ -81,21 +84,41 @@ fn fields(edit draft: Form, problem: Problem?) -> Bool {
   is_finished
 }
 
+fn removal_dialog(edit app: App) {
+  ui.dialog("removal", "Remove, with its awards", () => {
+    if app.selected() is some(cell) and app.bids().offer(cell) is not none {
+      definition("o", "only the quote in this cell")
+      if ui.is_pressed(:char('o')) { app.remove(:quote) }
+    }
+
+    if app.bids().items.get(app.cursor.item) is some(item) {
+      definition("i", "the item {item.name}")
+      if ui.is_pressed(:char('i')) { app.remove(:item) }
+    }
+
+    if app.bids().suppliers.get(app.cursor.supplier) is some(supplier) {
+      definition("s", "the supplier {supplier.terms.name}")
+      if ui.is_pressed(:char('s')) { app.remove(:supplier) }
+    }
+
+    definition("Esc", "nothing")
+    if ui.is_pressed(:escape) { app.dialog = none }
+  })
+}
+
 fn help_dialog(edit app: App) {
   ui.dialog("help", "Keys", width: :at_most(dialog_width), () => {
-    definitions(keys)
+    for (key, action) in keys { definition(key, action) }
     ui.separator()
-    definitions(legend)
+    for (mark, meaning) in legend { definition(mark, meaning) }
     if ui.is_pressed(:escape, help: "close") { app.dialog = none }
     ui.key_help()
   })
 }
 
-fn definitions(lines: [(Str, Str)]) {
-  for (term, meaning) in lines {
-    ui.row(() => {
-      ui.label(term, style: strong, width: :fixed(8))
-      ui.label(meaning)
-    })
-  }
+fn definition(term: Str, meaning: Str) {
+  ui.row(() => {
+    ui.label(term, style: strong, width: :fixed(8))
+    ui.label(meaning)
+  })
 }

@@ -74,6 +74,8 @@ fn command_keys(edit app: App) {
   if ui.is_pressed(:char('S')) { app.open(form.for_supplier(app.bids(), app.cursor.supplier)) }
   if ui.is_pressed(:char('t')) { app.open(form.for_heading(app.bids().heading)) }
   if ui.is_pressed(:char('r'), help: "reason") { app.ask_for_reason() }
+  if ui.is_pressed(:char('d')) { app.dialog = :removal }
+  if ui.is_pressed(:char('u'), help: "undo") { app.undo() }
   if ui.is_pressed(:char('?'), help: "help") { app.dialog = :help }
   if ui.is_pressed(:char('q'), help: "quit") { ui.quit() }
 }

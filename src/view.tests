@@ -113,3 +113,52 @@ test "passing over a cheaper offer asks for a reason" {
   expect explained.contains("Reason   Coast's sample tore.") and not explained.contains("1 reason")
   expect desk.press("{down}r").contains("No reason is needed.")
 }
+
+test "a removal takes its awards with it, and can be undone" {
+  var desk = desk_with(App(flood()))
+  expect desk.press("60\rd{each("o", "i", "s")}").contains("Full cost 0.00")
+  expect desk.press("u").contains("Full cost 5,600.00")
+  expect desk.press("uu").contains("nothing to undo") and desk.app.bids() == flood()
+}
+
+test "the cursor stays in a grid that shrinks to nothing" {
+  screen = screen_after("{down}{down}{right}{right}dsdidsdidsdidsdi")
+  expect screen.contains("Esc     nothing") and screen.contains("No items yet")
+}
+
+const strokes: [Str] = [
+  up,
+  down,
+  left,
+  right,
+  delete,
+  escape,
+  "\r",
+  "\t",
+  "\x15",
+  "0",
+  "7",
+  "60\r",
+  "200\r",
+  "o",
+  "i",
+  "I",
+  "s",
+  "S",
+  "t",
+  "r",
+  "d",
+  "u",
+  "?",
+  "rWhy not\r",
+  "\r5\r9\r70\r\r",
+  "iNets\rnets\r9\r",
+  "sFar\rUSD\r\r1\r2\r",
+]
+
+test "any keys on any screen can all be undone" (choices: List<u8>, columns: u8, rows: u8) {
+  var desk = Desk { app: App(flood()), session: ui.Session.new((columns, rows % 40)) }
+  for choice in choices.first_items(40) { _ = desk.press(strokes[choice % strokes.size]) }
+  while not desk.app.past.is_empty() { desk.app.undo() }
+  expect desk.app.bids() == flood()
+}
