@@ -23,6 +23,8 @@ pub data App {
   typed: Text = "",
   notice: Notice? = none,
   dialog: Dialog? = none,
+  is_unsaved: Bool = false,
+  save_problem: Text? = none,
 }
 
 pub fn App.new(take bids: Comparison) -> App { App { review: Frozen.of(Review(bids)) } }
@@ -54,6 +56,7 @@ fn App.change(edit self, take bids: Comparison) {
 
 fn App.show(edit self, take bids: Comparison) {
   @review = Frozen.of(Review(bids))
+  @is_unsaved = true
   @put_cursor(@cursor.item, @cursor.supplier)
 }
 

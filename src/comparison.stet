@@ -1,4 +1,5 @@
 // Everything that the officer has entered, and the full cost and shortfalls that follow from it.
+import json { Json }
 import unicode
 import ./money { Cents, Currency, Rate }
 import ./offer { Offer, Reason, Words }
@@ -21,6 +22,7 @@ pub type Comparison {
   claim every supplier in @suppliers { supplier.offers.size == @items.size }
 
   // Suppliers who quote in the same currency are converted at the same rate.
+  // allow(slow-guard): suppliers are typed in by hand, so there are few.
   claim every one in @suppliers {
     every other in @suppliers {
       if one.terms.currency == other.terms.currency { one.terms.rate == other.terms.rate }
@@ -30,6 +32,8 @@ pub type Comparison {
   claim every supplier in @suppliers {
     if supplier.terms.currency == @heading.currency { supplier.terms.rate == money.par }
   }
+
+pub Comparison is Json { is_saved = true }
 
 pub data NameTaken { name: Text }
 pub data CurrencyInUse {}

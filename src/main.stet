@@ -1,41 +1,72 @@
-// bids
+// bids FOLDER
 //
-// Shows a screen on the terminal until the user quits.
+// Compares suppliers' quotes on the terminal. The comparison is saved in FOLDER as it changes.
 import cli
 import io
 import screen_io { ScreenIo }
 import terminal
 import extra/term_ui as ui
 import ./app { App }
+import ./storage { Unusable }
 import ./view
 
-// Compares suppliers' quotes.
-data Options is cli.Cli {}
+// Compares suppliers' quotes, and keeps the comparison in FOLDER, which is made if it's missing.
+data Options { folder: cli.File }
+
+Options is cli.Cli { folder as "FOLDER" }
 
 // How long the program has to finish after a signal such as SIGTERM.
 const time_to_stop = 5s
 
+const save_interval = 200ms
+
+// Work goes on after a failure, which stays on the screen until a later try succeeds.
+fn autosave(folder: Path, edit app: App) {
+  if app.is_unsaved and ui.every("save", save_interval) {
+    storage.save(folder, app.bids()) catch e {
+      app.save_problem = "{e}"
+      return
+    }
+
+    (app.is_unsaved, app.save_problem) = (false, none)
+  }
+}
+
 // Takes over the terminal, runs the view until it ends, and then puts the terminal back.
-fn run_on_screen(edit app: App) -> ui.Ending {
+fn run_on_screen(folder: Path, edit app: App) -> ui.Ending {
+  // With the mouse left to the terminal, figures can be selected and copied.
+  options = ui.Options { uses_mouse: false }
   (ending, received) = terminal.full_screen(time_to_stop, screen => with ScreenIo = screen.io() {
-    ui.run(edit app, (edit draft, edit provider) => with ui.View = edit provider {
+    ui.run(edit app, options, (edit draft, edit provider) => with ui.View = edit provider {
       view.show(edit draft)
+      autosave(folder, edit draft)
     })
-  })
+  }) catch e {
+    fail Unusable { message: "can't use the terminal: {e}" }
+  }
 
   // If a signal stopped the program, it exits by that signal once main has returned.
   if received is some(signal) { Signals.exit_with_signal(signal) }
   ending
 }
 
-fn main() -> u8 {
-  _ = cli.read<Options>("bids") catch e { return cli.report(e) }
-  var app = App.first_run()
-  ending = run_on_screen(edit app) catch e {
-    return io.report(1, "bids: can't use the terminal: {e}")
+fn run(folder: Path) -> ui.Ending {
+  _lock = storage.claim_folder(folder)
+  var app = if storage.load(folder) is some(saved) { App(saved) } else { App.first_run() }
+  ending = run_on_screen(folder, edit app)
+  if app.is_unsaved {
+    storage.save(folder, app.bids()) catch e {
+      Console.print(storage.contents(app.bids()))
+      fail Unusable { message: "can't save bids.json, so it's printed above: {e}" }
+    }
   }
 
-  // Save the user's work however it ended, but act on what they chose only after a quit.
+  ending
+}
+
+fn main() -> u8 {
+  options = cli.read<Options>("bids") catch e { return cli.report(e) }
+  ending = run(options.folder.path()) catch e { return io.report(1, "bids: {e.message}") }
   match ending {
     :quit => 0
     :interrupted => 130  // as a shell reports Ctrl-C

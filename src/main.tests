@@ -1,38 +1,122 @@
-// These tests run the real main on a fake terminal. Time is simulated, so waiting takes no time.
-import sockets { FakeSignals }
-import system { FakeEnv, FakeLog, FakeStdin, FakeStdout }
-import unix { FakeTerminal }
+// These tests run the real main on a simulated machine.
+import json
+import extra/tui
+import server/scenarios { HostProcess, becomes_true, read_file, start_command, write_file }
+import ./comparison { Comparison }
+import ./samples { flood }
 
-with Env = FakeEnv.new(),
-  Log = FakeLog.new(),
-  Signals = FakeSignals.new(),
-  Stdin = FakeStdin { input: [], stays_open: true },
-  Stdout, Console = FakeStdout.new(),
-  Terminal = FakeTerminal.new()
+const saved_file = "flood/bids.json"
+const leave_full_screen = "\x1b[?1049l"
 
-test "q quits, and the terminal is put back" {
-  // If the q were lost, the program would rightly keep running.
-  run_as_written()
-  Stdin.after(1s, "\x1b")
-  Stdin.after(2s, "q")
-  expect main() == 0 and Terminal.mode is :normal
-  expect Stdout.out.contains("Full cost")
+fn screen(program: HostProcess) -> Text {
+  var pane = tui.Pane.new(80, 24, 0)
+  _ = pane.push(program.terminal_output().bytes)
+  pane.frame(0).text()
 }
 
-test "Ctrl-C isn't a success" {
-  run_as_written()
-  Stdin.after(1s, "\x03")
-  expect main() == 130
+// Types the keys, and waits for the screen to show the text.
+fn press(program: HostProcess, keys: Str, expected: Str) {
+  program.type_text(keys)
+  expect becomes_true(1s, () => screen(program).contains(expected))
 }
 
-test "the terminal is put back after SIGTERM" {
-  run_as_written()  // If the signal were lost, the program would rightly keep running.
-  Signals.after(1s, :term)
-  _ = main()
-  expect Terminal.mode is :normal and Signals.exit_signal == :term
+fn start(expected: Str) -> HostProcess {
+  program = start_command("flood", has_terminal: true)
+  expect becomes_true(1s, () => screen(program).contains(expected))
+  program
 }
 
-test "it says so if there's no terminal" {
-  Terminal.attached = false
-  expect main() == 1 and Log.lines.any(line => line.contains("can't use the terminal"))
+fn start_on_flood() -> HostProcess {
+  write_file(saved_file, storage.contents(flood()))
+  start("Flood relief")
+}
+
+fn saved_cost() -> i128 {
+  json.decode<Comparison>(read_file(saved_file) else panic("nothing was saved")).full_cost()
+}
+
+test "a new comparison is there the next time" with scenarios {
+  scenarios.run(main, autostart: false, () => {
+    first = start("Deadline day")
+    first.type_text("\r\r\riSoap\rbars\r5000\rq")
+    expect first.wait_for_exit(1s) == 0
+    _ = start("short 5,000 of 5,000")
+  })
+}
+
+test "an award is saved without being asked, and survives a power cut" with scenarios {
+  scenarios.run(main, autostart: false, () => {
+    press(start_on_flood(), "60\r", "Full cost 5,600.00")
+    scenarios.wait(500ms)
+    scenarios.power_loss()
+    _ = start("Full cost 5,600.00")
+  })
+}
+
+test "Ctrl-C and a signal both save, and put the terminal back" with scenarios {
+  scenarios.run(main, autostart: false, () => {
+    first = start_on_flood()
+    first.type_text("60\r\x03")
+    expect first.wait_for_exit(1s) == 130 and saved_cost() == 5_600_00
+
+    second = start("Flood relief")
+    press(second, "1\r", "Full cost 300.00")
+    second.signal(each(:term, :hup))
+    _ = second.wait_for_exit(1s)
+    expect saved_cost() == 300_00
+    expect first.terminal_output().contains(leave_full_screen)
+    expect second.terminal_output().contains(leave_full_screen)
+  })
+}
+
+test "a second window can't save over the first" with scenarios {
+  scenarios.run(main, autostart: false, () => {
+    first = start_on_flood()
+    second = start("open in another window")
+    expect second.wait_for_exit(1s) == 1
+    press(first, "60\r", "Full cost 5,600.00")
+  })
+}
+
+test "a failed save is shown, and tried again" with scenarios {
+  scenarios.run(main, autostart: false, () => {
+    program = start_on_flood()
+    scenarios.set_disk_fault(:full)
+    press(program, "60\r", "NOT SAVED")
+    scenarios.set_disk_fault(:ok)
+    expect becomes_true(1s, () => not screen(program).contains("NOT SAVED"))
+    expect saved_cost() == 5_600_00
+  })
+}
+
+test "work that still can't be saved at the end is printed" with scenarios {
+  scenarios.run(main, autostart: false, () => {
+    program = start_on_flood()
+    scenarios.set_disk_fault(:full)
+    program.type_text("60\rq")
+    expect program.wait_for_exit(1s) == 1 and program.terminal_output().contains(`"awarded":60`)
+  })
+}
+
+test "a file that breaks a rule is refused, and left alone" with scenarios {
+  scenarios.run(main, autostart: false, () => {
+    (valid, broken) = each(
+      (`"awarded":0`, `"awarded":61`),
+      (`"awarded":0`, `"awarded":1.5`),
+      (`,null]`, `]`),
+      (`"currency":"EUR"`, `"currency":"KES"`),
+      (`"currency":"EUR"`, `"currency":"USD"`),
+      (`"heading"`, "heading"),
+    )
+    damaged = storage.contents(flood()).replace(valid, broken)
+    write_file(saved_file, damaged)
+    expect start("valid comparison").wait_for_exit(1s) == 1 and read_file(saved_file) == damaged
+  })
+}
+
+test "it says so if there's no terminal" with scenarios {
+  scenarios.run(main, autostart: false, () => {
+    result = scenarios.run_command("flood")
+    expect result.exit_code == 1 and result.stderr.contains("can't use the terminal")
+  })
 }

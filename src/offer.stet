@@ -1,4 +1,5 @@
 // A cell of the grid: a quote, and how many of its packs have been awarded.
+import json { Json }
 import ./quote { Packs, Quote }
 
 // Why an award was made despite the cheaper offers of `rivals`. It doesn't excuse passing over
@@ -13,6 +14,8 @@ pub type Offer {
   pub reason: Reason? = none,
 }
   claim @awarded <= @quote.stock
+
+pub Offer is Json
 
 pub data OverStock { awarded: Packs, stock: Packs }
 

@@ -24,6 +24,7 @@ pub fn show(edit app: App) {
   })
 
   summary_line(app)
+  if app.save_problem is some(problem) { ui.text("NOT SAVED: {problem}", style: bad) }
   notice_line(app)
   moving_keys(edit app)
   if app.typed.is_empty() { command_keys(edit app) } else { typing_keys(edit app) }

@@ -1,0 +1,36 @@
+// The folder that a comparison is kept in.
+import io
+import json
+import ./comparison { Comparison }
+
+pub data Unusable { message: LogLine }
+
+// Keeps other runs out until the result is dropped, since each would save over the other's work.
+pub fn claim_folder(folder: Path) -> io.Lock {
+  {
+    io.make_folders(folder)
+    io.lock("{folder}/", 0s)
+  } catch e {
+    if e.reason is :busy {
+      fail Unusable { message: "that comparison is open in another window" }
+    }
+
+    fail Unusable { message: "can't use the folder: {e}" }
+  }
+}
+
+// Returns none if nothing has been saved yet.
+pub fn load(folder: Path) -> Comparison? {
+  bytes = io.read("{folder}/bids.json") catch e {
+    if e.reason is :missing { return none }
+    fail Unusable { message: "can't read the comparison: {e}" }
+  }
+
+  json.decode_saved<Comparison>(bytes) catch e {
+    fail Unusable { message: "bids.json doesn't hold a valid comparison: {e}" }
+  }
+}
+
+pub fn contents(bids: Comparison) -> Text { json.encode(bids) + "\n" }
+
+pub fn save(folder: Path, bids: Comparison) { io.save("{folder}/bids.json", contents(bids)) }
