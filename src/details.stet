@@ -3,7 +3,6 @@ import extra/term_ui as ui
 import ./comparison { Cell }
 import ./grid { bad, caution }
 import ./money { cents_text }
-import ./offer { Offer }
 import ./review { Review }
 import ./wording
 
@@ -23,8 +22,7 @@ pub fn show(review: Review, cell: Cell) {
 
   if offer.awarded == 0 { return }
   goods = wording.packs_and_units(offer.quote, offer.awarded, item)
-  award =
-    "Award    {goods} for {cents_text(terms.award_cost(offer))} {currency}{deal_earned(offer)}"
+  award = "Award    {goods} for {cents_text(terms.award_cost(offer))} {currency}{wording.deal_earned(offer)}"
   if terms.is_on_time(bids.heading.deadline) {
     ui.label(award)
   } else {
@@ -32,11 +30,6 @@ pub fn show(review: Review, cell: Cell) {
   }
 
   passed_over(review, cell)
-}
-
-fn deal_earned(offer: Offer) -> Text {
-  discount = offer.quote.discount_at(offer.awarded) else return ""
-  ", {wording.deal(discount.deal)}"
 }
 
 fn passed_over(review: Review, cell: Cell) {

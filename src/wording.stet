@@ -2,6 +2,7 @@
 import ./comparison { Comparison, Item }
 import ./entry
 import ./money
+import ./offer { Offer }
 import ./quote { Deal, Packs, Quote }
 import ./supplier { Terms }
 
@@ -27,11 +28,17 @@ pub fn verdict(bids: Comparison) -> Text {
   "{short.with_noun("item", "items")} short on day {bids.heading.deadline}"
 }
 
-pub fn deal(offered: Deal) -> Text {
+fn deal(offered: Deal) -> Text {
   match offered {
     :percent_off(_) => "{entry.deal_text(offered)} off"
     :pack_price(_) => "{entry.deal_text(offered).with_commas()} a pack"
   }
+}
+
+// A clause to follow an award, if it earns a discount.
+pub fn deal_earned(offer: Offer) -> Text {
+  discount = offer.quote.discount_at(offer.awarded) else return ""
+  ", {deal(discount.deal)}"
 }
 
 // For example, "10 sheets for 12,500.00 KES; 10% off from 50 packs".

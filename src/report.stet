@@ -1,0 +1,139 @@
+// The exported comparison, as one web page that can be mailed or printed.
+import markup
+import ./comparison { Cell, Comparison }
+import ./entry
+import ./money { cents_text }
+import ./offer { Offer }
+import ./review { Review }
+import ./supplier { Terms }
+import ./wording
+
+const style: Html = embed "report_style.html"
+
+// `first` is the first award that passes over a cheaper offer with no reason.
+pub data ReasonMissing { first: Cell }
+
+pub fn page(review: Review, now: Moment) -> Html {
+  // Nothing is exported while a reason is missing.
+  claim if succeeds {
+    every cell: Cell { not review.needs_reason(cell) }
+  }
+
+  if review.unexplained().first() is some(first) { fail ReasonMissing { first } }
+  bids = review.bids
+  var sections = List<Html>()
+  for item in 0..bids.items.size { sections.push(item_section(review, item)) }
+  verdict_class = if wording.short_item_count(bids) > 0 { "problem" } else { "" }
+
+  """
+    <!doctype html>
+    <html lang="en"><meta charset="utf-8"><title>{bids.heading.title}</title>{style}
+    <h1>{bids.heading.title}</h1>
+    <p class="note">Bid comparison, exported at {now}. Costs are in {bids.heading.currency}, and days count from the order.</p>
+    <p class="summary">{wording.full_cost(bids)}. <span class="{verdict_class}">{wording.verdict(bids)}.</span></p>
+    {need_table(bids)}{supplier_table(bids)}{sections}
+    <p class="note">"Alone" is what an offer would cost as the only order from its supplier: whole packs for the whole need, or else all of its stock, with their discount and the delivery charge.
+    A cheaper offer qualifies if it arrives by the deadline, and has stock left that would lower the full cost.</p>
+    </html>
+    """
+}
+
+fn need_table(bids: Comparison) -> Html {
+  var rows = List<Html>()
+  for at, item in bids.items {
+    short = bids.shortfall(at)
+    rows.push("""
+      <tr><td>{item.name} ({item.unit})<td class="number">{item.need.with_commas()}
+      <td class="number">{wording.count(bids.units_on_time(at))}<td class="number">{wording.count(bids.units_late(at))}
+      <td class="number {if short > 0 { "problem" } else { "" }}">{wording.count(short)}</tr>
+      """)
+  }
+
+  """
+    <h2>The need on day {bids.heading.deadline}</h2>
+    <table><tr><th>Item<th class="number">Need<th class="number">In time<th class="number">Too late<th class="number">Shortfall</tr>
+    {rows}</table>
+    """
+}
+
+fn arrival(terms: Terms, bids: Comparison) -> Html {
+  if terms.is_on_time(bids.heading.deadline) { return "day {terms.arrival_day}" }
+  "<span class='problem'>day {terms.arrival_day}, late</span>"
+}
+
+fn supplier_table(bids: Comparison) -> Html {
+  home = bids.heading.currency
+  var rows = List<Html>()
+  for supplier in bids.suppliers {
+    terms = supplier.terms
+    rate = if terms.currency == home {
+      ""
+    } else {
+      entry.rate_text(terms.rate, terms.currency, home)
+    }
+
+    rows.push("""
+      <tr><td>{terms.name}<td>{arrival(terms, bids)}<td>{rate}
+      <td class="number">{money.price_text(terms.delivery).with_commas()} {terms.currency}
+      <td class="number">{cents_text(supplier.goods_cost())}<td class="number">{cents_text(supplier.delivery_cost())}
+      <td class="number">{cents_text(supplier.cost())}</tr>
+      """)
+  }
+
+  """
+    <h2>Suppliers</h2>
+    <table><tr><th>Supplier<th>Arrives<th>Exchange rate<th class="number">Quoted delivery<th class="number">Goods<th class="number">Delivery<th class="number">Order total</tr>
+    {rows}<tr class="total"><td colspan="6">Full cost<td class="number">{cents_text(bids.full_cost())}</tr></table>
+    """
+}
+
+fn item_section(review: Review, item: Size) -> Html {
+  bids = review.bids
+  var rows = List<Html>()
+  for supplier in 0..bids.suppliers.size {
+    cell = Cell { item, supplier }
+    offer = bids.offer(cell) else continue
+    rows.push(offer_row(bids, cell, offer))
+    if not review.alternatives(cell).is_empty() { rows.push(reason_row(review, cell)) }
+  }
+
+  name = bids.items[item].name
+  if rows.is_empty() { return "<h2>{name}</h2><p>Nobody quoted for this.</p>" }
+
+  """
+    <h2>{name}</h2>
+    <table><tr><th>Supplier<th>Arrives<th>Quote<th class="number">Packs in stock<th class="number">Alone, delivered<th class="number">Award<th class="number">Goods</tr>
+    {rows}</table>
+    """
+}
+
+fn offer_row(bids: Comparison, cell: Cell, offer: Offer) -> Html {
+  (item, terms) = (bids.items[cell.item], bids.suppliers[cell.supplier].terms)
+  var alone: Html = "", award = "", cost = ""
+  if terms.delivered(offer.quote, item.need) is some(delivered) {
+    units = "{wording.count(delivered.units)} {item.unit}"
+    alone = "{delivered.unit_cost_text()} each<br>{cents_text(delivered.cost)} for {units}"
+  }
+
+  if offer.awarded > 0 {
+    award = wording.packs_and_units(offer.quote, offer.awarded, item) + wording.deal_earned(offer)
+    cost = cents_text(terms.award_cost(offer))
+  }
+
+  """
+    <tr><td>{terms.name}<td>{arrival(terms, bids)}<td>{wording.quoted(offer.quote, item, terms)}
+    <td class="number">{offer.quote.stock.with_commas()}<td class="number">{alone}
+    <td class="number awarded">{award}<td class="number awarded">{cost}</tr>
+    """
+}
+
+fn reason_row(review: Review, cell: Cell) -> Html {
+  reason = review.current_reason(cell) else panic("the page isn't made while a reason is missing")
+  var rivals = List<Html>()
+  for alternative in review.alternatives(cell) {
+    rivals.push("<p>Passed over: {alternative.describe(review.bids.heading.currency)}</p>")
+  }
+
+  chosen = review.bids.suppliers[cell.supplier].terms.name
+  "<tr class='reason'><td><td colspan='6'>{rivals}<p><b>Reason for choosing {chosen}:</b> {reason}</p></tr>"
+}
