@@ -145,3 +145,10 @@ pub fn App.remove(edit self, what: Removable) {
   @change(bids)
   @inform("The {what.name} is removed. Press u to undo that.")
 }
+
+// Goes to an award whose reason is holding up the export, and asks for it.
+pub fn App.ask_before_export(edit self, cell: Cell) {
+  @cursor = cell
+  @ask_for_reason()
+  @warn("Not exported: this award needs a reason first. Then press x again.")
+}

@@ -17,6 +17,7 @@ const keys: [(Str, Str)] = [
   ("s, S", "add a supplier, or change this one's terms and rate"),
   ("r", "write the reason for passing over a cheaper offer"),
   ("t", "change the title or the deadline"),
+  ("x", "export the comparison, once every reason is written"),
   ("d", "remove this quote, item or supplier"),
   ("u", "undo the last change"),
   ("q", "quit"),

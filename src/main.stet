@@ -7,6 +7,7 @@ import screen_io { ScreenIo }
 import terminal
 import extra/term_ui as ui
 import ./app { App }
+import ./report
 import ./storage { Unusable }
 import ./view
 
@@ -32,13 +33,19 @@ fn autosave(folder: Path, edit app: App) {
   }
 }
 
+fn export(folder: Path, edit app: App) {
+  page = report.page(app.review, Clock.now()) catch e { return app.ask_before_export(e.first) }
+  name = storage.save_export(folder, page) catch e { return app.warn("Not exported: {e}") }
+  app.inform("Exported to {name}")
+}
+
 // Takes over the terminal, runs the view until it ends, and then puts the terminal back.
 fn run_on_screen(folder: Path, edit app: App) -> ui.Ending {
   // With the mouse left to the terminal, figures can be selected and copied.
   options = ui.Options { uses_mouse: false }
   (ending, received) = terminal.full_screen(time_to_stop, screen => with ScreenIo = screen.io() {
     ui.run(edit app, options, (edit draft, edit provider) => with ui.View = edit provider {
-      view.show(edit draft)
+      view.show(edit draft, (edit current) => export(folder, edit current))
       autosave(folder, edit draft)
     })
   }) catch e {

@@ -120,3 +120,22 @@ test "it says so if there's no terminal" with scenarios {
     expect result.exit_code == 1 and result.stderr.contains("can't use the terminal")
   })
 }
+
+test "nothing is exported until the reason is written" with scenarios {
+  scenarios.run(main, autostart: false, () => {
+    program = start_on_flood()
+    press(program, "\x1b[C200\x1b[Dx", "Why Delta for Tarpaulins?")
+    expect screen(program).contains("Not exported") and read_file("flood/comparison.html") is none
+
+    press(program, "Coast's road is cut.\rx", "Exported to flood/comparison.html")
+    expect read_file("flood/comparison.html") is some(page) and page.contains("road is cut.")
+  })
+}
+
+test "an export that can't be written says so" with scenarios {
+  scenarios.run(main, autostart: false, () => {
+    program = start_on_flood()
+    scenarios.set_disk_fault(:full)
+    press(program, "x", "Not exported")
+  })
+}

@@ -1,6 +1,7 @@
 // The folder that a comparison is kept in.
 import io
 import json
+import markup
 import ./comparison { Comparison }
 
 pub data Unusable { message: LogLine }
@@ -34,3 +35,10 @@ pub fn load(folder: Path) -> Comparison? {
 pub fn contents(bids: Comparison) -> Text { json.encode(bids) + "\n" }
 
 pub fn save(folder: Path, bids: Comparison) { io.save("{folder}/bids.json", contents(bids)) }
+
+// Returns the name of the file, to show.
+pub fn save_export(folder: Path, page: Html) -> Text {
+  path: Path = "{folder}/comparison.html"
+  io.save(path, page.text())
+  path.display()
+}

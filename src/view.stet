@@ -9,8 +9,8 @@ import ./grid { bad, caution, faint, good, strong }
 import ./wording
 
 // This runs again after every key or timer, so change the state only inside a handler, such as
-// `if ui.is_pressed(…)` or `if ui.every(…)`.
-pub fn show(edit app: App) {
+// `if ui.is_pressed(…)` or `if ui.every(…)`. `export` is called when that key is pressed.
+pub fn show(edit app: App, export: fn(edit App)) {
   ui.intercept_keys(event => {
     app.notice = none
     app.dialog is none and type_into_cell(edit app, event)
@@ -27,7 +27,7 @@ pub fn show(edit app: App) {
   if app.save_problem is some(problem) { ui.text("NOT SAVED: {problem}", style: bad) }
   notice_line(app)
   moving_keys(edit app)
-  if app.typed.is_empty() { command_keys(edit app) } else { typing_keys(edit app) }
+  if app.typed.is_empty() { command_keys(edit app, export) } else { typing_keys(edit app) }
   if app.dialog is none { ui.key_help() } else { dialogs.show(edit app) }
 }
 
@@ -57,7 +57,7 @@ fn typing_keys(edit app: App) {
   if ui.is_pressed(:backspace) { _ = app.typed.pop() }
 }
 
-fn command_keys(edit app: App) {
+fn command_keys(edit app: App, export: fn(edit App)) {
   if ui.is_pressed(:delete) { app.award(0) }
   if ui.is_pressed(:char('i'), help: "item") {
     app.open(form.for_item(app.bids(), app.bids().items.size))
@@ -75,6 +75,7 @@ fn command_keys(edit app: App) {
   if ui.is_pressed(:char('S')) { app.open(form.for_supplier(app.bids(), app.cursor.supplier)) }
   if ui.is_pressed(:char('t')) { app.open(form.for_heading(app.bids().heading)) }
   if ui.is_pressed(:char('r'), help: "reason") { app.ask_for_reason() }
+  if ui.is_pressed(:char('x'), help: "export") { export(edit app) }
   if ui.is_pressed(:char('d')) { app.dialog = :removal }
   if ui.is_pressed(:char('u'), help: "undo") { app.undo() }
   if ui.is_pressed(:char('?'), help: "help") { app.dialog = :help }

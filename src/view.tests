@@ -16,7 +16,11 @@ fn desk_with(take app: App) -> Desk { Desk { app, session: ui.Session.new((80, 2
 fn Desk.press(edit self, keys: Str) -> Text {
   @session.send_keys(keys)
   edit app = @app
-  @session.render((edit provider) => with ui.View = edit provider { show(edit app) }).text()
+  @session
+    .render((edit provider) => with ui.View = edit provider {
+      show(edit app, (edit _) => {})
+    })
+    .text()
 }
 
 fn screen_after(keys: Str) -> Text {
