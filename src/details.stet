@@ -34,13 +34,11 @@ pub fn show(review: Review, cell: Cell) {
 
 fn passed_over(review: Review, cell: Cell) {
   alternatives = review.alternatives(cell)
-  if alternatives.first() is some(best) {
-    ui.label("Cheaper  {best.describe(review.bids.heading.currency)}", style: caution)
-  }
-
+  best = alternatives.first() else return
+  ui.label("Cheaper  {best.describe(review.bids.heading.currency)}", style: caution)
   if review.current_reason(cell) is some(reason) {
     ui.label("Reason   {reason}")
-  } else if review.needs_reason(cell) {
+  } else {
     offers = alternatives.size.with_noun("cheaper offer", "cheaper offers")
     ui.label("Reason   Press r to say why you passed over {offers}.", style: caution)
   }

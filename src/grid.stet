@@ -3,6 +3,7 @@ import extra/tui { Frame, Style }
 import ./app { App }
 import ./comparison { Cell, Comparison }
 import ./money { cents_text }
+import ./review { Review }
 import ./wording
 
 const column_width = 19
@@ -32,7 +33,9 @@ fn Page.caption(self, what: Str) -> Text {
 
 pub fn draw(edit frame: Frame, app: App) {
   bids = app.bids()
-  margin = if frame.columns >= 110 { 34 } else { 23 }
+
+  // On a narrow screen the items' names give way, so that no figure runs off the edge.
+  margin = min(if frame.columns >= 110 { 34 } else { 23 }, max(frame.columns - column_width, 1))
   item_room = (frame.rows - header_rows - footer_rows) / rows_per_item
   items = page_around(app.cursor.item, bids.items.size, item_room)
   supplier_room = (frame.columns - margin) / column_width
@@ -110,10 +113,14 @@ fn draw_cell(edit frame: Frame, left: Int, row: Int, app: App, cell: Cell) {
 
   if is_selected and not app.typed.is_empty() { (award, style) = ("{app.typed}_", strong) }
   put_in_column(edit frame, left, row, award, Style { ..style, reverse: is_selected })
-  put_in_column(edit frame, left, row + 1, unit_cost, Style { reverse: is_selected })
-  if app.review.needs_reason(cell) {
-    frame.put(left, row + 1, "!", Style { ..caution, reverse: is_selected })
-  } else if not app.review.alternatives(cell).is_empty() {
-    frame.put(left, row + 1, "*", Style { ..good, reverse: is_selected })
-  }
+  (mark, mark_style) = reason_mark(app.review, cell)
+  put_in_column(edit frame, left, row + 1, mark + unit_cost, Style {
+    ..mark_style,
+    reverse: is_selected,
+  })
+}
+
+fn reason_mark(review: Review, cell: Cell) -> (Text, Style) {
+  if review.alternatives(cell).is_empty() { return ("", plain) }
+  if review.needs_reason(cell) { ("! ", caution) } else { ("* ", plain) }
 }

@@ -166,3 +166,16 @@ test "any keys on any screen can all be undone" (choices: List<u8>, columns: u8,
   while not desk.app.past.is_empty() { desk.app.undo() }
   expect desk.app.bids() == flood()
 }
+
+test "a mark stands beside its own cell's figure" {
+  expect screen_after("{right}200\r").contains("! 12.1500 each")
+  expect screen_after("{right}200\rrStronger\r").contains("* 12.1500 each")
+}
+
+test "a narrow screen doesn't cut a figure short" {
+  var desk = desk_with(App(flood()))
+  desk.session.resize((36, 24))
+  expect desk.press("60\r")
+    .lines()
+    .any(line => line.starts_with("Order") and line.ends_with("5,600.00"))
+}
