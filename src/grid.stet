@@ -104,6 +104,7 @@ fn draw_cell(edit frame: Frame, left: Int, row: Int, app: App, cell: Cell) {
   var award = "no quote", unit_cost = "", style = faint
   if bids.offer(cell) is some(offer) {
     award = "{offer.awarded.with_commas()} of {offer.quote.stock.with_noun("pack", "packs")}"
+    if award.size > column_width - 2 { award = award.trim_suffix(" packs") }
     if offer.awarded > 0 { style = strong }
     terms = bids.suppliers[cell.supplier].terms
     if terms.delivered(offer.quote, bids.items[cell.item].need) is some(delivered) {

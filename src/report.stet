@@ -1,5 +1,6 @@
 // The exported comparison, as one web page that can be mailed or printed.
 import markup
+import time
 import ./comparison { Cell, Comparison }
 import ./entry
 import ./money { cents_text }
@@ -29,13 +30,18 @@ pub fn page(review: Review, now: Moment) -> Html {
     <!doctype html>
     <html lang="en"><meta charset="utf-8"><title>{bids.heading.title}</title>{style}
     <h1>{bids.heading.title}</h1>
-    <p class="note">Bid comparison, exported at {now}. Costs are in {bids.heading.currency}, and days count from the order.</p>
+    <p class="note">Bid comparison, exported {timestamp(now)}. Costs are in {bids.heading.currency}, and days count from the order.</p>
     <p class="summary">{wording.full_cost(bids)}. <span class="{verdict_class}">{wording.verdict(bids)}.</span></p>
     {need_table(bids)}{supplier_table(bids)}{sections}
     <p class="note">"Alone" is what an offer would cost as the only order from its supplier: whole packs for the whole need, or else all of its stock, with their discount and the delivery charge.
     A cheaper offer qualifies if it arrives by the deadline, and has stock left that would lower the full cost.</p>
     </html>
     """
+}
+
+fn timestamp(now: Moment) -> Text {
+  clock = time.time_of_day(now)
+  "on {time.date(now)} at {clock.hour.zero_pad(2)}:{clock.minute.zero_pad(2)} UTC"
 }
 
 fn need_table(bids: Comparison) -> Html {

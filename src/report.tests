@@ -11,6 +11,7 @@ test "the export has the costs, the rates and what's late" {
   bids.award(cell(soap, delta), 50)
   text = exported(bids)
   expect text.contains("Full cost 10,880.00 USD") and text.contains("2 items short on day 5")
+  expect text.contains("exported on 1970-01-01 at 00:00 UTC")
   expect text.contains("125 KES = 1 USD") and text.contains("day 6, late")
   expect text.contains("60 packs (600 sheets), 10% off") and not text.contains("Passed over")
 }
