@@ -3,7 +3,8 @@ import json
 import extra/tui
 import server/scenarios { HostProcess, becomes_true, read_file, start_command, write_file }
 import ./comparison { Comparison }
-import ./samples { flood }
+import ./offer
+import ./samples { cell, delta, flood, large_packs_against, packs_of, tarpaulins }
 
 const saved_file = "flood/bids.json"
 const leave_full_screen = "\x1b[?1049l"
@@ -129,6 +130,25 @@ test "nothing is exported until the reason is written" with scenarios {
 
     press(program, "Coast's road is cut.\rx", "Exported to flood/comparison.html")
     expect read_file("flood/comparison.html") is some(page) and page.contains("road is cut.")
+  })
+}
+
+test "a saved comparison asks for a reason where a rival is newly found" with scenarios {
+  scenarios.run(main, autostart: false, () => {
+    var bids = large_packs_against(packs_of(5, 55, 18))
+    if each(false, true) {
+      bids.give_reason(cell(tarpaulins, delta), offer.Reason { text: "Closer.", rivals: ["Euro"] })
+    }
+
+    write_file(saved_file, storage.contents(bids))
+    program = start("! 12.0000 each")
+    saving = "Coast saves 50.00 USD: add 10 packs there and keep 19 here."
+    press(program, "x", "Why Delta for Tarpaulins?")
+    expect screen(program).contains(saving) and read_file("flood/comparison.html") is none
+
+    press(program, "Coast's sample tore.\rx", "Exported to flood/comparison.html")
+    page = read_file("flood/comparison.html") else panic("nothing was exported")
+    expect page.contains(saving) and page.contains("sample tore.")
   })
 }
 

@@ -1,5 +1,11 @@
-import ./comparison { Heading }
-import ./samples { cell, coast, delta, flood, soap, tarpaulins }
+import ./comparison { Heading, Item }
+import ./money { Rate }
+import ./quote { Discount, Quote }
+import ./report
+import ./samples {
+  cell, coast, delta, flood, in_dollars, large_packs_against, packs_of, soap, tarpaulins,
+}
+import ./supplier { Terms }
 
 const dear_award = cell(tarpaulins, delta)
 
@@ -37,4 +43,72 @@ test "a reason goes when its award is cleared" {
   bids.award(dear_award, 0)
   bids.award(dear_award, 200)
   expect Review(bids).unexplained() == [dear_award]
+}
+
+const small_packs = packs_of(5, 55, 18)
+
+fn passed_over(bids: Comparison, award: Cell = dear_award) -> List<Text> {
+  Review(bids).alternatives(award).map(each => each.describe("USD"))
+}
+
+test "smaller packs are cheaper if some of their stock replaces a whole pack" {
+  bids = large_packs_against(small_packs)
+  expect bids.full_cost() == 12_000_00 and Review(bids).unexplained() == [dear_award]
+  expect passed_over(bids) == ["Coast saves 50.00 USD: add 10 packs there and keep 19 here."]
+}
+
+test "smaller packs have to save a cent more than their delivery" {
+  var bids = large_packs_against(small_packs)
+  bids.put_supplier(coast, in_dollars("Coast", 50, 3))
+  expect Review(bids).unexplained().is_empty()
+  expect report.page(Review(bids), Moment.epoch()) succeeds
+
+  bids.put_supplier(coast, in_dollars("Coast", 49.99, 3))
+  expect passed_over(bids) == ["Coast saves 0.01 USD: add 10 packs there and keep 19 here."]
+}
+
+test "smaller packs that come late weren't passed over" {
+  var bids = large_packs_against(small_packs)
+  bids.put_supplier(coast, in_dollars("Coast", 0, 6))
+  expect passed_over(bids).is_empty()
+}
+
+test "smaller packs aren't cheaper if the move would lose a greater discount" {
+  var bids = large_packs_against(small_packs)
+  discounts: List<Discount> = [Discount { from_packs: 20, deal: :percent_off(1) }]
+  bids.put_quote(dear_award, Quote { ..packs_of(50, 600, 40), discounts })
+  expect bids.full_cost() == 11_880_00 and passed_over(bids).is_empty()
+}
+
+test "dearer units are cheaper if they replace a pack that's mostly spare" {
+  (price, saving) = each((money.Price(65), "470.00"), (money.Price(61), "478.00"))
+  bids = large_packs_against(packs_of(5, price, 400), need: 1010)
+  expect bids.full_cost() == 12_600_00
+  expect passed_over(bids) == ["Coast saves {saving} USD: add 2 packs there and keep 20 here."]
+}
+
+test "parts of two awards can share the delivery of smaller packs" {
+  var bids = large_packs_against(packs_of(5, 6875, 18))
+  shillings = Rate { foreign: 125, home: 1 }
+  bids.put_supplier(coast, Terms {
+    ..in_dollars("Coast", 7500, 3),
+    currency: "KES",
+    rate: shillings,
+  })
+
+  bids.put_item(soap, Item { name: "Soap", unit: "bars", need: 4800 })
+  bids.put_quote(cell(soap, coast), packs_of(24, 900, 18))
+  bids.put_quote(cell(soap, delta), packs_of(240, 96, 30))
+  bids.award(cell(soap, delta), 20)
+
+  expect bids.full_cost() == 13_920_00
+  expect Review(bids).unexplained() == [dear_award, cell(soap, delta)]
+  expect passed_over(bids, each(dear_award, cell(soap, delta)))
+    == ["Coast saves 14.00 USD: add 10 packs there and keep 19 here, moving 1 other award too."]
+}
+
+test "the greatest saving is found among 10,000 packs" {
+  bids = large_packs_against(packs_of(1, 11.99, 9990), need: 500_000)
+  expect bids.full_cost() == 6_000_000_00
+  expect passed_over(bids) == ["Coast saves 99.50 USD: add 9,950 packs there and keep 9,801 here."]
 }

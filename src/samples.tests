@@ -49,3 +49,17 @@ pub fn flood() -> Comparison {
   bids.put_quote(cell(buckets, delta), packs_of(20, 50, 40))
   bids
 }
+
+// Delta sells tarpaulins at 50 sheets for 600.00, and has the fewest packs that meet the need.
+// Coast has this quote and no award. Both arrive in time, and deliver free.
+pub fn large_packs_against(coast_quote: Quote, need: Units = 1000) -> Comparison {
+  var bids = Comparison(Heading { title: "Flood relief", currency: "USD", deadline: 5 })
+  bids.put_item(tarpaulins, Item { name: "Tarpaulins", unit: "sheets", need })
+  bids.put_supplier(coast, in_dollars("Coast", 0, 3))
+  bids.put_supplier(delta, in_dollars("Delta", 0, 3))
+  bids.put_quote(cell(tarpaulins, coast), coast_quote)
+  packs = need.ceil_div(50)
+  bids.put_quote(cell(tarpaulins, delta), packs_of(50, 600, max(packs, 40)))
+  bids.award(cell(tarpaulins, delta), packs)
+  bids
+}
