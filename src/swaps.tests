@@ -1,3 +1,4 @@
+import random
 import ./comparison { Heading, Item }
 import ./quote { Discount, Quote }
 import ./samples { cell, coast, delta, euro, flood, in_dollars, packs_of, tarpaulins }
@@ -85,8 +86,7 @@ fn awarded(bids: Comparison, item: Size, supplier: Size) -> Packs {
   bids.offer(cell(item, supplier))?.awarded else 0
 }
 
-test "a swap can be made, saves what it says, and adds to no shortfall" (world: World) {
-  bids = world.build()
+fn expect_true_swaps(bids: Comparison) {
   for swap in find(bids) {
     var after = copy bids
     for transfer in swap.transfers {
@@ -96,10 +96,14 @@ test "a swap can be made, saves what it says, and adds to no shortfall" (world: 
       after.award(cell(item, swap.rival), awarded(bids, item, swap.rival) + transfer.added)
     }
 
-    expect world.suppliers[swap.rival].day <= worlds.deadline
+    expect bids.suppliers[swap.rival].terms.arrival_day <= bids.heading.deadline
     expect swap.saving > 0 and bids.full_cost() - after.full_cost() == swap.saving
-    for item in 0..3 { expect after.shortfall(item) <= bids.shortfall(item) }
+    for item in 0..bids.items.size { expect after.shortfall(item) <= bids.shortfall(item) }
   }
+}
+
+test "a swap can be made, saves what it says, and adds to no shortfall" (world: World) {
+  expect_true_swaps(world.build())
 }
 
 // Moves the whole of each award in `items` to a rival, in the fewest packs, if it has the stock.
@@ -145,5 +149,69 @@ test "between equal packs, no part of an award can be moved for a greater saving
     after.award(cell(0, 0), awarded(bids, 0, 0) - packs)
     after.award(cell(0, 1), other.awarded + packs)
     expect bids.full_cost() - after.full_cost() <= found
+  }
+}
+
+// The units of an award that a rival has to replace: all but the spare ones in its last pack.
+fn units_to_replace(bids: Comparison, item: Size, chosen: Size, own: Offer) -> i128 {
+  var surplus = own.awarded_units() - bids.items[item].need
+  for at, other in bids.suppliers {
+    if at != chosen and other.terms.arrival_day <= bids.heading.deadline {
+      surplus += other.awarded_units(item)
+    }
+  }
+
+  own.awarded_units() - if 0 < surplus < own.quote.pack_size { surplus } else { 0 }
+}
+
+// The lowest full cost that any move to this rival reaches, by making every move of the items from
+// `item` on, in every combination.
+fn lowest_cost(bids: Comparison, chosen: Size, rival: Size, item: Size = 0) -> Cents {
+  if item == bids.items.size { return bids.full_cost() }
+  var lowest = lowest_cost(bids, chosen, rival, item + 1)
+  own = bids.offer(cell(item, chosen)) else return lowest
+  other = bids.offer(cell(item, rival)) else return lowest
+  wanted = units_to_replace(bids, item, chosen, own)
+
+  var after = copy bids
+  for kept in 0..own.awarded {
+    for added in 1..=other.quote.stock - other.awarded {
+      if kept * own.quote.pack_size + added * other.quote.pack_size < wanted { continue }
+      after.award(cell(item, chosen), kept)
+      after.award(cell(item, rival), other.awarded + added)
+      lowest = min(lowest, lowest_cost(after, chosen, rival, item + 1))
+    }
+  }
+
+  lowest
+}
+
+fn greatest_saving(bids: Comparison, chosen: Size, rival: Size) -> Cents {
+  if bids.suppliers[rival].terms.arrival_day > bids.heading.deadline { return 0 }
+  bids.full_cost() - lowest_cost(bids, chosen, rival)
+}
+
+test "a rival's saving is the greatest of every move of every award" (world: World) {
+  bids = world.build()
+  for (chosen, rival) in [(0, 1), (0, 2), (1, 0), (1, 2), (2, 0), (2, 1)] {
+    expect saving_found(bids, chosen, rival) == greatest_saving(bids, chosen, rival)
+  }
+}
+
+test "between close prices, the saving is the greatest of every mix of packs" (seed: u64) {
+  var rng = random.new(seed)
+  for _ in 0..10 {
+    bids = worlds.close_rivals(edit rng)
+    expect_true_swaps(bids)
+    expect saving_found(bids, 0, 1) == greatest_saving(bids, 0, 1)
+  }
+}
+
+test "rounding hides no more than a cent of an award's saving" (seed: u64) {
+  var rng = random.new(seed)
+  for foreign in [money.RateAmount(1.003), 129.537, 3_701, 89_500] {
+    bids = worlds.close_rivals(edit rng, money.Rate { foreign, home: 1 })
+    expect_true_swaps(bids)
+    expect 0 <= greatest_saving(bids, 0, 1) - saving_found(bids, 0, 1) <= 1
   }
 }

@@ -1,4 +1,5 @@
 // Small comparisons for generated tests, with few enough values that things overlap.
+import random
 import ./comparison { Cell, Comparison, Heading, Item }
 import ./money { Rate }
 import ./quote { Discount, Quote }
@@ -54,5 +55,39 @@ pub fn World.build(self) -> Comparison {
     }
   }
 
+  bids
+}
+
+// Supplier 0's award of one item, and supplier 1's offer for it, with more packs and discounts than
+// a World has. Their units cost about the same, so the best mix turns on how the packs fit together.
+// Every cost is a whole number of cents, unless the suppliers quote at `rate`.
+pub fn close_rivals(edit rng: random.Rng, rate: Rate = money.par) -> Comparison {
+  var bids = Comparison(Heading { title: "Close", currency: "USD", deadline })
+  bids.put_item(0, Item { name: "Item", unit: "units", need: 1 })
+  for at in 0..2 {
+    bids.put_supplier(at, Terms {
+      name: "Supplier {at}",
+      currency: "XXX",
+      rate,
+      delivery: money.Price(20 * rng.below(3)),
+      arrival_day: if at == 0 { deadline + rng.below(2) } else { deadline },
+    })
+
+    (pack_size, stock) = (1 + rng.below(60), 1 + rng.below(40))
+    var discounts = List<Discount>()
+    for _ in 0..rng.below(4) {
+      deal: quote.Deal = :percent_off(quote.Percent(rng.below(8)))
+      discounts.push(Discount { from_packs: rng.below(stock + 2), deal })
+    }
+
+    pack_price = money.Price(10 * pack_size + rng.below(pack_size + 1))
+    cell = Cell { item: 0, supplier: at }
+    bids.put_quote(cell, Quote { pack_size, pack_price, stock, discounts })
+    bids.award(cell, if at == 0 { stock } else { rng.below(2) * rng.below(stock) })
+  }
+
+  // The need is near the awards, so there may be a shortfall, spare units or a surplus of packs.
+  units = Int(bids.units_on_time(0) + bids.units_late(0))
+  bids.put_item(0, Item { name: "Item", unit: "units", need: max(units + 10 - rng.below(60), 1) })
   bids
 }
