@@ -4,9 +4,9 @@
 // moving packs to it lowers the full cost, with both suppliers' discounts and delivery charges
 // worked out again, and leaves no more of the need unmet.
 import ./comparison { Comparison }
+import ./mixes { Span }
 import ./money { Cents }
-import ./offer { Offer }
-import ./quote { Packs }
+import ./quote { Packs, Quote }
 import ./supplier { Supplier }
 
 // One item's part in a swap: the chosen supplier keeps `kept` packs, and the rival gets `added`
@@ -79,34 +79,43 @@ fn best_swap(bids: Comparison, chosen: Size, rival: Size, awards: [Award]) -> Sw
   if saving > 0 { Swap { chosen, rival, transfers: cheaper_goods, saving } } else { none }
 }
 
-// The ways worth trying to move an award. A cost is linear between its discounts' thresholds, so
-// only the ends of those stretches are tried, and not every count of packs.
+// The ways worth trying to move an award. They include the cheapest of all, and the cheapest that
+// keeps nothing. Costs are rounded, so one that's left out may beat those by a cent.
 fn transfers(from: Supplier, to: Supplier, award: Award) -> List<Transfer> {
   own = from.offers[award.item] else panic("an award has an offer")
   other = to.offers[award.item] else return []
-  floors = [0] + own.quote.discounts.map(discount => discount.from_packs)
+  if other.awarded == other.quote.stock { return [] }
+  units = Int(award.wanted + other.awarded_units())
+  cost = from.terms.award_cost(own) + to.terms.award_cost(other)
+  rival_spans = spans_at_one_price(other.quote, other.awarded + 1, other.quote.stock)
 
   var options = List<Transfer>()
-  for floor in floors {
-    for added in amounts_to_try(other, award.wanted - own.quote.units_in(floor)) {
-      rest = max(award.wanted - other.quote.units_in(added), 0)
-      kept = max(floor, own.quote.packs_toward(rest))
-      if kept >= award.packs { continue }
-      released = from.terms.award_cost(own) - from.terms.goods_cost(own.quote, kept)
-      extra = to.terms.goods_cost(other.quote, other.awarded + added) - to.terms.award_cost(other)
-      options.push(Transfer { item: award.item, kept, added, saving: released - extra })
+  for own_span in spans_at_one_price(own.quote, 0, award.packs - 1) {
+    for rival_span in rival_spans {
+      for (kept, rival_packs) in mixes.worth_trying(own_span, rival_span, units) {
+        new_cost =
+          from.terms.goods_cost(own.quote, kept) + to.terms.goods_cost(other.quote, rival_packs)
+        added = rival_packs - other.awarded
+        options.push(Transfer { item: award.item, kept, added, saving: cost - new_cost })
+      }
     }
   }
 
   options
 }
 
-// How many more packs a rival might send in place of these units: enough for them all, one fewer in
-// case the last would be mostly spare, or enough to reach one of its discounts.
-fn amounts_to_try(offer: Offer, units: i128) -> List<Int> {
-  if units <= 0 { return [] }
-  stock_left = offer.quote.stock - offer.awarded
-  enough = min(offer.quote.packs_toward(units), stock_left)
-  to_discounts = offer.quote.discounts.map(discount => discount.from_packs - offer.awarded)
-  ([enough, enough - 1] + to_discounts).filter(packs => 1 <= packs <= stock_left)
+// Splits these counts of packs wherever a discount begins.
+fn spans_at_one_price(quote: Quote, fewest: Packs, most: Packs) -> List<Span> {
+  var spans = List<Span>(), start: Int = fewest
+  while start <= most {
+    var end = most
+    for discount in quote.discounts {
+      if start < discount.from_packs <= end { end = discount.from_packs - 1 }
+    }
+
+    spans.push(Span { pack_size: quote.pack_size, fewest: start, most: end })
+    start = end + 1
+  }
+
+  spans
 }

@@ -1,6 +1,7 @@
 import random
 import ./comparison { Heading, Item }
-import ./quote { Discount, Quote }
+import ./offer { Offer }
+import ./quote { Discount }
 import ./samples { cell, coast, delta, euro, flood, in_dollars, packs_of, tarpaulins }
 import ./worlds { World }
 

@@ -59,8 +59,8 @@ pub fn World.build(self) -> Comparison {
 }
 
 // Supplier 0's award of one item, and supplier 1's offer for it, with more packs and discounts than
-// a World has. Their units cost about the same, so the best mix turns on how the packs fit together.
-// Every cost is a whole number of cents, unless the suppliers quote at `rate`.
+// a World has. Their units cost about the same, so the best mix turns on how the packs fit
+// together. Every cost is a whole number of cents, unless the suppliers quote at `rate`.
 pub fn close_rivals(edit rng: random.Rng, rate: Rate = money.par) -> Comparison {
   var bids = Comparison(Heading { title: "Close", currency: "USD", deadline })
   bids.put_item(0, Item { name: "Item", unit: "units", need: 1 })
