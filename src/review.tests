@@ -112,3 +112,9 @@ test "the greatest saving is found among 10,000 packs" {
   expect bids.full_cost() == 6_000_000_00
   expect passed_over(bids) == ["Coast saves 99.50 USD: add 9,950 packs there and keep 9,801 here."]
 }
+
+test "the greatest saving is found in the largest stock" {
+  bids = large_packs_against(packs_of(1, 11.99, quote.max_packs), need: 999_999_950)
+  expect passed_over(bids)
+    == ["Coast saves 999,999.50 USD: add 99,999,950 packs there and keep 18,000,000 here."]
+}

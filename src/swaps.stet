@@ -82,6 +82,21 @@ fn best_swap(bids: Comparison, chosen: Size, rival: Size, awards: [Award]) -> Sw
 // The ways worth trying to move an award. They include the cheapest of all, and the cheapest that
 // keeps nothing. Costs are rounded, so one that's left out may beat those by a cent.
 fn transfers(from: Supplier, to: Supplier, award: Award) -> List<Transfer> {
+  // Each can be made within the rival's stock, replaces the units, and saves what it says.
+  claim every option in result {
+    from.offers[award.item] is some(before)
+      and to.offers[award.item] is some(rival)
+      and option.kept < award.packs
+      and rival.awarded < rival.awarded + option.added <= rival.quote.stock
+      and option.kept * before.quote.pack_size + option.added * rival.quote.pack_size
+        >= award.wanted
+      and option.saving
+        == from.terms.award_cost(before)
+          - from.terms.goods_cost(before.quote, option.kept)
+          + to.terms.award_cost(rival)
+          - to.terms.goods_cost(rival.quote, rival.awarded + option.added)
+  }
+
   own = from.offers[award.item] else panic("an award has an offer")
   other = to.offers[award.item] else return []
   if other.awarded == other.quote.stock { return [] }
@@ -106,6 +121,10 @@ fn transfers(from: Supplier, to: Supplier, award: Award) -> List<Transfer> {
 
 // Splits these counts of packs wherever a discount begins.
 fn spans_at_one_price(quote: Quote, fewest: Packs, most: Packs) -> List<Span> {
+  claim every span in result {
+    span.pack_size == quote.pack_size and fewest <= span.fewest and span.most <= most
+  }
+
   var spans = List<Span>(), start: Int = fewest
   while start <= most {
     var end = most
