@@ -1,14 +1,9 @@
 # Notes
 
 ## Open questions
-- **What is a "cheaper qualifying offer"?** SPEC.md doesn't say. Here an offer qualifies if it
-  arrives by the deadline and has stock left, and is cheaper if moving packs to it lowers the full
-  cost without adding to any shortfall. Quality isn't judged: that's what her reason is for. One
-  supplier is set against one rival at a time, so a saving that takes three isn't found, and nor is
-  every saving that comes only from mixing pack sizes to waste fewer units.
-- **Does a discount cover every pack, or only those past its threshold?** Here it covers every pack
-  of that item from that supplier. Discounts don't stack, and none spans items.
-- **Is an arrival day a date?** Here it's a count of days from the order, as is the deadline.
+- **May rounding hide a cent for each award, or only a cent or two in all?** Here it's at most a cent
+  for each award in a move, so a move of many awards could be understated by more than two. That
+  takes pack prices that don't come to whole cents at either supplier.
 
 ## Rules that must always hold
 1. I can only award whole packs, and never more than the supplier has in stock.
@@ -16,15 +11,19 @@
 3. Goods that arrive after the deadline never count as meeting the need.
 4. An award is priced by the packs that it has now. If I split or reduce it, it loses any discount
    that it no longer earns.
-5. The export has my reason wherever I passed over a cheaper qualifying offer.
+5. Wherever moving packs to one qualifying rival would lower the full cost, the export has my reason.
 6. What I've entered is saved, or I'm told that it isn't.
+7. Every move that's shown can be made, saves exactly what it says, and adds to no shortfall.
 
 ## Other rules
-- Goods that arrive on the deadline's day are in time. Late goods can be awarded, and are paid for.
+- Days count from the order. Goods that arrive on the deadline's day are in time. Late goods can be
+  awarded, and are paid for.
+- A discount covers every pack of that item from that supplier, and doesn't stack.
 - Each award and each delivery charge is converted and rounded by itself, to two places with halves
   going up, so the figures that are shown add up to the full cost.
 - A rival has to replace an award's units, apart from spare ones in its last pack. It may take just
-  part of an award, or several of one supplier's awards together.
+  part of an award, or several of one supplier's awards together. The awards that are marked are
+  those in its best move. Between equal moves, either may be shown.
 - A reason answers the rivals that were cheaper when it was written. If another becomes cheaper, or
   one is renamed, it has to be confirmed again. Clearing the award drops it, and it's left out of
   the export while nothing is cheaper.

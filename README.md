@@ -40,6 +40,15 @@ go, and the export is `flood/comparison.html`, to mail or print. The screen need
 - "Each" is a unit's delivered cost if that offer were the only order from its supplier, for the
   whole need or as much as it has in stock. A delivery charge in brackets isn't being paid.
 
+## When a reason is needed
+An offer qualifies if it arrives by the deadline and has stock left. It's cheaper if any move of
+whole packs from one supplier to that one rival lowers the full cost without adding to a shortfall.
+That includes mixing pack sizes to waste fewer units. The saving that's shown is the greatest that
+the rival offers. **A saving that takes three suppliers needs no reason.**
+
+The search is exact for every award and stock that can be entered, up to 99,999,999 packs, except
+that it may miss a cent on each award that comes only from rounding.
+
 ## What's proved
 - An award is whole packs within the stock, however it or its quote is changed.
 - A supplier's order costs its goods plus one delivery charge, or nothing if there's no award.
@@ -48,13 +57,16 @@ go, and the export is `flood/comparison.html`, to mail or print. The screen need
 - A number of packs is priced by the best discount that it reaches, and never by one that it
   doesn't. The price of one pack under a discount is only tested.
 - A conversion gives the nearest cent, and suppliers who share a currency share its rate.
+- A move of one award stays within the rival's stock, supplies the units that it's asked to replace,
+  and saves what it says on the goods. Working out those units, adding up moves and delivery
+  charges, and that no move saves more are only tested.
 - No export is made while a cheaper offer that was found has no reason. Finding those offers, and
   printing the reasons, are only tested.
 
 ## What's only tested or checked
-Costs and shortfalls are compared with a plain model, and the search for cheaper offers with trying
-other awards by brute force. The forms, the screen, undo, saving and the export are tested, as is a
-comparison of 100 items and 30 suppliers with the largest numbers allowed. A saved file is checked
-when it's opened, and refused if it's damaged or awards more than a stock.
+Costs and shortfalls are compared with a plain model, and the search for cheaper offers with making
+every possible move in small comparisons. The forms, the screen, undo, saving and the export are
+tested, as is a comparison of 100 items and 30 suppliers with the largest numbers allowed. A saved
+file is checked when it's opened, and refused if it's damaged or awards more than a stock.
 
 NOTES.md has the open questions, and the smaller rules.
