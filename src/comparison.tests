@@ -1,3 +1,4 @@
+import ./model
 import ./samples { buckets, cell, coast, delta, euro, flood, in_dollars, soap, tarpaulins }
 import ./worlds { World }
 
@@ -57,26 +58,7 @@ test "removing a row or a column leaves the other awards where they belong" {
 }
 
 test "costs and shortfalls agree with a plain model" (world: World) {
-  var cents = 0, arrived = [0; 3]
-  for small in world.suppliers {
-    var own_cents = 0, is_used = false
-    for item, offer in small.offers {
-      if offer.is_quoted == 6 { continue }
-      percent = if offer.awarded >= offer.discount_from { 100 - 10 * offer.discount } else { 100 }
-      for _ in 0..offer.awarded {
-        is_used = true
-        own_cents += offer.price * percent
-        if small.day <= worlds.deadline { arrived[item] += offer.size + 1 }
-      }
-    }
-
-    if is_used { own_cents += small.delivery * 100 }
-    cents += if small.is_foreign { 2 * own_cents } else { own_cents }
-  }
-
   bids = world.build()
-  expect bids.full_cost() == cents
-  for item in 0..3 {
-    expect bids.shortfall(item) == max(bids.items[item].need - arrived[item], 0)
-  }
+  expect bids.full_cost() == model.full_cost(world)
+  for item in 0..3 { expect bids.shortfall(item) == model.shortfall(world, item) }
 }
