@@ -1,5 +1,7 @@
 // A Session runs the view with no terminal.
+import ./model { amount }
 import ./samples { cell, coast, delta, flood, tarpaulins }
+import ./worlds { World }
 
 const up = "\x1b[A"
 const down = "\x1b[B"
@@ -178,4 +180,52 @@ test "a narrow screen doesn't cut a figure short" {
   expect desk.press("60\r")
     .lines()
     .any(line => line.starts_with("Order") and line.ends_with("5,600.00"))
+}
+
+// The columns of a line on the screen, which have at least two spaces between them.
+fn columns_of(line: Str) -> List<Text> {
+  line.split_text("  ").map(part => Text(part.trim())).filter(part => not part.is_empty())
+}
+
+// The two lines that the grid has for an item, without the marks for reasons.
+fn modeled_item(world: World, item: Size) -> List<List<Text>> {
+  (need, short) = (model.need(world, item), model.shortfall(world, item))
+  var awards: List<Text> = ["Item {item} (units)"]
+  var costs: List<Text> = [if short > 0 { "short {short} of {need}" } else { "need of {need} met" }]
+  for from in world.suppliers {
+    offer = from.offers[item]
+    if model.is_quoted(offer) {
+      awards.push("{offer.awarded} of {model.stock(offer).with_noun("pack", "packs")}")
+      if model.alone(world, from, item) is some(alone) { costs.push("{alone.each} each") }
+    } else {
+      awards.push("no quote")
+    }
+  }
+
+  [awards, costs]
+}
+
+test "the grid's figures agree with a plain model" (world: World) {
+  var terms = List<Text>(), deliveries: List<Text> = ["Delivery"]
+  var totals: List<Text> = ["Order total"]
+  for from in world.suppliers {
+    late = if model.is_late(from) { "LATE " } else { "" }
+    terms.push("{late}{if from.is_foreign { "XXX" } else { "USD" }}, day {from.day}")
+    charge = amount(model.delivery_charge(from))
+    deliveries.push(if model.is_used(from) { charge } else { "({charge})" })
+    totals.push(amount(model.order_total(from)))
+  }
+
+  var desk = desk_with(App(world.build()))
+  screen = desk.press("").replace("! ", "").replace("* ", "")
+  lines = screen.lines().map(columns_of)
+  expect lines[2] == terms
+  expect lines[4..10] == [0, 1, 2].flat_map(item => modeled_item(world, item))
+  expect lines[11..13] == [deliveries, totals]
+  expect screen.contains("Full cost {amount(model.full_cost(world))} USD   {model.verdict(world)}")
+}
+
+test "the working says when an award is too late, and not when it comes on the deadline" {
+  expect screen_after("{right}{right}4\r").contains("4 packs (100 sheets) for 770.00 USD, too late")
+  expect screen_after("{right}4\r").contains("4 packs (20 sheets) for 240.00 USD\n")
 }
