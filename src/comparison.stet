@@ -4,6 +4,7 @@ import unicode
 import ./money { Cents, Currency, Rate }
 import ./offer { Offer, Reason, Words }
 import ./quote { Packs, Quote, Units }
+import ./rules
 import ./supplier { Day, Supplier, Terms }
 
 // Costs are compared in `currency`.
@@ -45,7 +46,14 @@ pub fn Comparison.offer(self, cell: Cell) -> read Offer? {
   @suppliers[cell.supplier].offers[cell.item]
 }
 
-pub fn Comparison.full_cost(self) -> Cents { @suppliers.sum(supplier => supplier.cost()) }
+pub fn Comparison.full_cost(self) -> Cents {
+  claim result == rules.full_cost(self)
+
+  // No deal or rate can make one order hide the cost of another.
+  claim every supplier in @suppliers { 0 <= rules.order_total(supplier) <= result }
+
+  @suppliers.sum(supplier => supplier.cost())
+}
 
 pub fn Comparison.units_on_time(self, item: Size) -> i128 {
   @suppliers.sum(supplier => {

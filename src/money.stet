@@ -1,6 +1,7 @@
 // Amounts as suppliers quote them, and their exact conversion to the comparison's own currency.
 //
 // The ranges are as wide as they can be while price × discount × packs × rate fits in an i128.
+import ./rules
 
 pub type Thousandths = Decimal(3)
 pub type Millionths = Decimal(6)
@@ -38,6 +39,7 @@ pub fn Rate.convert(self, amount: Unrounded) -> Cents {
   spec cent = @foreign.units * 100_000
   claim (2 * result - 1) * cent <= 2 * amount * @home.units < (2 * result + 1) * cent
   claim result >= 0
+  claim result == rules.cents(self, amount)
 
   divisor = i128(@foreign.units) * unrounded_per_cent
   (amount * @home.units + divisor / 2) / divisor

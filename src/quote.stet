@@ -1,5 +1,6 @@
 // One supplier's quote for one item, and what a number of its packs costs.
 import ./money { Price, Unrounded }
+import ./rules
 
 pub const max_packs = 99_999_999
 pub const max_units = 999_999_999
@@ -20,6 +21,8 @@ type PackPrice = Int where 0 <= it <= 100_000_000_000_000_000
 
 // What a pack costs under a deal, on the same scale as an Unrounded.
 fn Deal.applied_to(self, list_price: Price) -> PackPrice {
+  claim result == rules.deal_price(self, list_price)
+
   match self {
     :percent_off(percent) => list_price.units * (10_000 - percent.units)
     :pack_price(price) => price.units * 10_000
@@ -49,6 +52,7 @@ pub fn Quote.price_of(self, packs: Packs) -> Unrounded {
   }
 
   claim result <= packs * @pack_price.units * 10_000
+  claim result == packs * rules.pack_price(self, packs)
 
   discount = @discount_at(packs) else return money.unrounded(@pack_price) * packs
   i128(packs) * discount.deal.applied_to(@pack_price)

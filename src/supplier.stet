@@ -2,6 +2,7 @@
 import ./money { Cents, Currency, Price, Rate }
 import ./offer { Offer, Words }
 import ./quote { Packs, Quote }
+import ./rules
 
 // Days from the order.
 pub type Day = Size
@@ -13,13 +14,22 @@ pub data Supplier { terms: Terms, offers: List<Offer?> }
 
 pub fn Terms.is_on_time(self, deadline: Day) -> Bool { @arrival_day <= deadline }
 
-pub fn Terms.delivery_charge(self) -> Cents { @rate.convert(money.unrounded(@delivery)) }
+pub fn Terms.delivery_charge(self) -> Cents {
+  claim result == rules.delivery_charge(self)
+
+  @rate.convert(money.unrounded(@delivery))
+}
 
 pub fn Terms.goods_cost(self, quote: Quote, packs: Packs) -> Cents {
+  claim result == rules.goods(self, quote, packs)
+
   @rate.convert(quote.price_of(packs))
 }
 
 pub fn Terms.award_cost(self, offer: Offer?) -> Cents {
+  // An award is priced by the packs that it has now.
+  claim result == rules.award_cost(self, offer)
+
   if offer is some(found) { @goods_cost(found.quote, found.awarded) } else { 0 }
 }
 
@@ -29,6 +39,13 @@ pub data Delivered { packs: Packs, units: i128, cost: Cents }
 // Puts unlike offers on one footing: enough packs for the whole need, or else the whole stock, with
 // the discount that those earn and the whole delivery charge. It's none if there's no stock.
 pub fn Terms.delivered(self, quote: Quote, need: quote.Units) -> Delivered? {
+  claim (result is none) == (quote.stock == 0)
+  claim if result is some(alone) {
+    alone.packs == min(need.ceil_div(quote.pack_size), quote.stock)
+      and alone.units == alone.packs * quote.pack_size
+      and alone.cost == rules.goods(self, quote, alone.packs) + rules.delivery_charge(self)
+  }
+
   packs = quote.packs_toward(need)
   if packs == 0 { return none }
   cost = @goods_cost(quote, packs) + @delivery_charge()
@@ -45,13 +62,21 @@ pub fn Supplier.award_count(self) -> Size {
   @offers.count(offer => offer is some(found) and found.awarded > 0)
 }
 
-pub fn Supplier.goods_cost(self) -> Cents { @offers.sum(offer => @terms.award_cost(offer)) }
+pub fn Supplier.goods_cost(self) -> Cents {
+  claim result == rules.all_goods(self)
+
+  @offers.sum(offer => @terms.award_cost(offer))
+}
 
 pub fn Supplier.delivery_cost(self) -> Cents {
+  claim result == rules.delivery_paid(self)
+
   if @award_count() > 0 { @terms.delivery_charge() } else { 0 }
 }
 
 pub fn Supplier.cost(self) -> Cents {
+  claim result == rules.order_total(self)
+
   // Delivery is charged once, however many items are awarded.
   claim if @offers.any(offer => offer is some(found) and found.awarded > 0) {
     result == @offers.sum(offer => @terms.award_cost(offer)) + @terms.delivery_charge()

@@ -1,0 +1,70 @@
+// The rules of NOTES.md as exact arithmetic on what was entered, for claims to use.
+//
+// Nothing here may call the program's own functions, or one slip would change both sides of a
+// claim.
+import ./comparison { Comparison }
+import ./money { Price, Rate }
+import ./offer { Offer }
+import ./quote { Deal, Quote }
+import ./supplier { Supplier, Terms }
+
+// A price in ten-millionths.
+pub spec fn exact(price: Price) -> Int { price.units * 10_000 }
+
+// What one pack costs under a deal. A hundredth of a percent of a thousandth is a ten-millionth.
+pub spec fn deal_price(deal: Deal, list_price: Price) -> Int {
+  match deal {
+    :percent_off(percent) => exact(list_price) - list_price.units * percent.units
+    :pack_price(price) => exact(price)
+  }
+}
+
+// What each pack costs in an order of this many: the lowest price that the order has earned.
+pub spec fn pack_price(quote: Quote, packs: Int) -> Int {
+  claim result >= 0
+
+  best_deal = quote.discounts
+    .filter(discount => discount.from_packs <= packs)
+    .map(discount => deal_price(discount.deal, quote.pack_price))
+    .min()
+  min(exact(quote.pack_price), best_deal else exact(quote.pack_price))
+}
+
+// The nearest cent to an amount in ten-millionths of a supplier's currency. Half a cent goes up.
+pub spec fn cents(rate: Rate, amount: Int) -> Int {
+  claim if amount >= 0 { result >= 0 }
+
+  cent = rate.foreign.units * 100_000
+  (2 * amount * rate.home.units + cent) / (2 * cent)
+}
+
+pub spec fn goods(terms: Terms, quote: Quote, packs: Int) -> Int {
+  cents(terms.rate, packs * pack_price(quote, packs))
+}
+
+pub spec fn award_cost(terms: Terms, place: Offer?) -> Int {
+  claim result >= 0
+
+  if place is some(offer) { goods(terms, offer.quote, offer.awarded) } else { 0 }
+}
+
+pub spec fn all_goods(from: Supplier) -> Int {
+  claim result >= 0
+
+  from.offers.sum(place => award_cost(from.terms, place))
+}
+
+pub spec fn delivery_charge(terms: Terms) -> Int { cents(terms.rate, exact(terms.delivery)) }
+
+pub spec fn delivery_paid(from: Supplier) -> Int {
+  is_used = any place in from.offers { place is some(offer) and offer.awarded > 0 }
+  if is_used { delivery_charge(from.terms) } else { 0 }
+}
+
+pub spec fn order_total(from: Supplier) -> Int {
+  claim result >= 0
+
+  all_goods(from) + delivery_paid(from)
+}
+
+pub spec fn full_cost(bids: Comparison) -> Int { bids.suppliers.sum(from => order_total(from)) }
