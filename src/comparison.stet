@@ -43,6 +43,8 @@ pub data NoQuote {}
 pub fn Comparison.new(take heading: Heading) -> Comparison { Comparison { heading } }
 
 pub fn Comparison.offer(self, cell: Cell) -> read Offer? {
+  claim result == rules.offer_in(self, cell)
+
   @suppliers[cell.supplier].offers[cell.item]
 }
 
@@ -56,30 +58,24 @@ pub fn Comparison.full_cost(self) -> Cents {
 }
 
 pub fn Comparison.units_on_time(self, item: Size) -> i128 {
+  claim result == rules.units_in_time(self, item)
+
   @suppliers.sum(supplier => {
     if supplier.terms.is_on_time(@heading.deadline) { supplier.awarded_units(item) } else { 0 }
   })
 }
 
 pub fn Comparison.units_late(self, item: Size) -> i128 {
-  @suppliers.sum(supplier => supplier.awarded_units(item)) - @units_on_time(item)
-}
+  claim result == rules.units_late(self, item)
 
-// The units that this supplier is to send, if they come by the deadline.
-spec fn arriving(supplier: Supplier, item: Int, deadline: Int) -> Int {
-  if supplier.terms.arrival_day > deadline { return 0 }
-  if supplier.offers.get(item) is some(some(offer)) {
-    offer.awarded * offer.quote.pack_size
-  } else {
-    0
-  }
+  @suppliers.sum(supplier => supplier.awarded_units(item)) - @units_on_time(item)
 }
 
 // How many units of an item will still be needed at the deadline.
 pub fn Comparison.shortfall(self, item: Size) -> i128 {
   require item < @items.size
   spec need = @items[item].need
-  claim result == max(need - @suppliers.sum(each => arriving(each, item, @heading.deadline)), 0)
+  claim result == rules.shortfall(self, item)
 
   // However much is ordered from late suppliers, it doesn't help.
   claim if @suppliers.all(each => each.terms.arrival_day > @heading.deadline) { result == need }
@@ -112,6 +108,7 @@ fn check_name(name: Str, names: [Text], position: Size) {
 // Replaces the item at this position, or adds one just past the last.
 pub fn Comparison.put_item(edit self, at: Size, take item: Item) {
   require at <= @items.size
+  claim every cell: Cell { rules.offer_in(self, cell) == rules.offer_in(old self, cell) }
 
   check_name(item.name, @items.map(other => other.name), at)
   if at < @items.size {
@@ -132,6 +129,7 @@ pub fn Comparison.remove_item(edit self, at: Size) {
 pub fn Comparison.put_supplier(edit self, at: Size, terms: Terms) {
   require at <= @suppliers.size
   require terms.currency != @heading.currency or terms.rate == money.par
+  claim every cell: Cell { rules.offer_in(self, cell) == rules.offer_in(old self, cell) }
 
   check_name(terms.name, @suppliers.map(other => other.terms.name), at)
   for edit other in @suppliers {
@@ -148,6 +146,16 @@ pub fn Comparison.put_supplier(edit self, at: Size, terms: Terms) {
 pub fn Comparison.remove_supplier(edit self, at: Size) { _ = @suppliers.remove(at) }
 
 pub fn Comparison.put_quote(edit self, cell: Cell, take quote: Quote) {
+  spec packs = rules.offer_in(old self, cell)?.awarded else 0
+  claim fails == (packs > quote.stock)
+  claim if succeeds {
+    rules.offer_in(self, cell) is some(now) and now.quote == quote and now.awarded == packs
+  } else {
+    rules.offer_in(self, cell) == rules.offer_in(old self, cell)
+  }
+
+  claim rules.differs_only_in(cell, old self, self)
+
   edit place = @suppliers[cell.supplier].offers[cell.item]
   if edit place is some(offer) { offer.requote(quote) } else { place = Offer(quote) }
 }
@@ -157,11 +165,28 @@ pub fn Comparison.remove_quote(edit self, cell: Cell) {
 }
 
 pub fn Comparison.award(edit self, cell: Cell, packs: Packs) {
+  spec was = rules.offer_in(old self, cell)
+  claim succeeds == (was is some(quoted) and packs <= quoted.quote.stock)
+  claim if succeeds {
+    rules.offer_in(self, cell) is some(now) and now.quote == was?.quote and now.awarded == packs
+  } else {
+    rules.offer_in(self, cell) == was
+  }
+
+  claim rules.differs_only_in(cell, old self, self)
+
   edit offer = @suppliers[cell.supplier].offers[cell.item] else fail NoQuote {}
   offer.award(packs)
 }
 
 pub fn Comparison.give_reason(edit self, cell: Cell, take reason: Reason) {
+  spec was = rules.offer_in(old self, cell)
+  claim rules.offer_in(self, cell) is some(now)
+    and now.reason == reason
+    and now.quote == was?.quote
+    and now.awarded == was?.awarded
+  claim rules.differs_only_in(cell, old self, self)
+
   edit offer = @suppliers[cell.supplier].offers[cell.item] else panic("an award has a quote")
   offer.reason = reason
 }

@@ -25,6 +25,7 @@ pub fn Offer.award(edit self, packs: Packs) {
   claim fails == (packs > @quote.stock)
   claim @awarded == if succeeds { packs } else { old @awarded }
   claim @quote == old @quote
+  claim @reason == if packs == 0 { none } else { old @reason }
 
   if packs > @quote.stock { fail OverStock { awarded: packs, stock: @quote.stock } }
   @awarded = packs
@@ -33,7 +34,9 @@ pub fn Offer.award(edit self, packs: Packs) {
 
 // A quote with less stock than the award is refused, so that an award never shrinks unnoticed.
 pub fn Offer.requote(edit self, take quote: Quote) {
-  claim @awarded == old @awarded
+  claim fails == (old @awarded > quote.stock)
+  claim @quote == if succeeds { quote } else { old @quote }
+  claim @awarded == old @awarded and @reason == old @reason
 
   if @awarded > quote.stock { fail OverStock { awarded: @awarded, stock: quote.stock } }
   @quote = quote

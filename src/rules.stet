@@ -2,7 +2,7 @@
 //
 // Nothing here may call the program's own functions, or one slip would change both sides of a
 // claim.
-import ./comparison { Comparison }
+import ./comparison { Cell, Comparison }
 import ./money { Price, Rate }
 import ./offer { Offer }
 import ./quote { Deal, Quote }
@@ -68,3 +68,49 @@ pub spec fn order_total(from: Supplier) -> Int {
 }
 
 pub spec fn full_cost(bids: Comparison) -> Int { bids.suppliers.sum(from => order_total(from)) }
+
+pub spec fn offer_for(from: Supplier, item: Int) -> Offer? {
+  if 0 <= item < from.offers.size { from.offers[item] } else { none }
+}
+
+pub spec fn offer_in(bids: Comparison, cell: Cell) -> Offer? {
+  if cell.supplier >= bids.suppliers.size { return none }
+  offer_for(bids.suppliers[cell.supplier], cell.item)
+}
+
+pub spec fn units_sent(from: Supplier, item: Int) -> Int {
+  claim result >= 0
+
+  if offer_for(from, item) is some(offer) { offer.awarded * offer.quote.pack_size } else { 0 }
+}
+
+// The units that this supplier is to send, if they come by the deadline.
+pub spec fn arriving(from: Supplier, item: Int, deadline: Int) -> Int {
+  if from.terms.arrival_day > deadline { 0 } else { units_sent(from, item) }
+}
+
+pub spec fn units_in_time(bids: Comparison, item: Int) -> Int {
+  bids.suppliers.sum(from => arriving(from, item, bids.heading.deadline))
+}
+
+pub spec fn units_late(bids: Comparison, item: Int) -> Int {
+  bids.suppliers.sum(from => {
+    if from.terms.arrival_day > bids.heading.deadline { units_sent(from, item) } else { 0 }
+  })
+}
+
+pub spec fn shortfall(bids: Comparison, item: Int) -> Int {
+  need = bids.items.get(item)?.need else 0
+  max(need - units_in_time(bids, item), 0)
+}
+
+// Nothing differs but the offer in this cell.
+pub spec fn differs_only_in(cell: Cell, before: Comparison, after: Comparison) -> Bool {
+  after.heading == before.heading
+    and after.items == before.items
+    and after.suppliers.size == before.suppliers.size
+    and (every at, from in before.suppliers { after.suppliers[at].terms == from.terms })
+    and every other: Cell {
+      other == cell or offer_in(after, other) == offer_in(before, other)
+    }
+}
