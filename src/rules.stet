@@ -78,6 +78,8 @@ pub spec fn offer_in(bids: Comparison, cell: Cell) -> Offer? {
   offer_for(bids.suppliers[cell.supplier], cell.item)
 }
 
+pub spec fn packs_sent(from: Supplier, item: Int) -> Int { offer_for(from, item)?.awarded else 0 }
+
 pub spec fn units_sent(from: Supplier, item: Int) -> Int {
   claim result >= 0
 
