@@ -220,3 +220,22 @@ proof fn is_true_if_it_adds_up(swap: Swap, bids: Comparison) {
     }
   }
 }
+
+// The program never calls this. It shows that entering a swap's awards isn't refused, and gives a
+// comparison that `is_true` speaks of, so that claim can't hold for lack of one.
+pub fn entered(swap: Swap, bids: Comparison) -> Comparison {
+  proved require can_be_made(swap, bids)
+  claim succeeds and is_made(swap, bids, result)
+
+  var after = copy bids
+  for at, transfer in swap.transfers {
+    invariant is_made(Swap { ..swap, transfers: swap.transfers[..at] }, bids, after)
+
+    rival_cell = comparison.Cell { item: transfer.item, supplier: swap.rival }
+    had = bids.offer(rival_cell)?.awarded else 0
+    after.award(comparison.Cell { item: transfer.item, supplier: swap.chosen }, transfer.kept)
+    after.award(rival_cell, had + transfer.added)
+  }
+
+  after
+}
