@@ -3,18 +3,80 @@ import ./comparison { Cell, Comparison }
 import ./money { Cents }
 import ./offer { Words }
 import ./quote { Packs }
-import ./swaps
+import ./rules
+import ./swaps { Swap, Transfer }
 
 // A swap as one award sees it. `saving` takes moving `other_awards` more of the same supplier's.
 pub data Alternative { rival: Text, kept: Packs, added: Packs, other_awards: Size, saving: Cents }
 
 // Nothing changes a Review, so what was found always belongs to its comparison.
 pub type Review { pub readonly bids: Comparison, passed_over: Map<Cell, List<Alternative>> }
+  // Each award in a swap that's found is marked with that swap.
+  claim every swap in swaps.find(@bids) {
+    every transfer in swap.transfers { is_marked(@passed_over, @bids, swap, transfer) }
+  }
+
+  // Nothing else is marked, so all that's shown is true of some move.
+  claim every cell, listed in @passed_over {
+    every alternative in listed { is_found(alternative, cell, @bids, swaps.find(@bids)) }
+  }
+
+spec fn tells_of(
+  alternative: Alternative,
+  bids: Comparison,
+  swap: Swap,
+  transfer: Transfer,
+) -> Bool {
+  alternative.rival == bids.suppliers.get(swap.rival)?.terms.name
+    and alternative.kept == transfer.kept
+    and alternative.added == transfer.added
+    and alternative.other_awards + 1 == swap.transfers.size
+    and alternative.saving == swap.saving
+}
+
+spec fn is_marked(
+  marks: Map<Cell, List<Alternative>>,
+  bids: Comparison,
+  swap: Swap,
+  transfer: Transfer,
+) -> Bool {
+  marks.get(Cell { item: transfer.item, supplier: swap.chosen }) is some(listed)
+    and any alternative in listed { tells_of(alternative, bids, swap, transfer) }
+}
+
+spec fn is_found(alternative: Alternative, cell: Cell, bids: Comparison, found: [Swap]) -> Bool {
+  any swap in found {
+    swap.chosen == cell.supplier and any transfer in swap.transfers {
+      transfer.item == cell.item and tells_of(alternative, bids, swap, transfer)
+    }
+  }
+}
 
 pub fn Review.new(take bids: Comparison) -> Review {
+  claim result.bids == old bids
+
   var passed_over = Map<Cell, List<Alternative>>()
-  for swap in swaps.find(bids).sorted_by(swap => -swap.saving) {
-    for transfer in swap.transfers {
+  spec found = swaps.find(bids)
+  best_first = swaps.find(bids).sorted_by(swap => -swap.saving)
+  for at, swap in best_first {
+    invariant every done in best_first[..at] {
+      every transfer in done.transfers { is_marked(passed_over, bids, done, transfer) }
+    }
+
+    invariant every cell, listed in passed_over {
+      every alternative in listed { is_found(alternative, cell, bids, found) }
+    }
+
+    for step, transfer in swap.transfers {
+      invariant every done in best_first[..at] {
+        every each in done.transfers { is_marked(passed_over, bids, done, each) }
+      }
+
+      invariant every each in swap.transfers[..step] { is_marked(passed_over, bids, swap, each) }
+      invariant every marked, listed in passed_over {
+        every alternative in listed { is_found(alternative, marked, bids, found) }
+      }
+
       cell = Cell { item: transfer.item, supplier: swap.chosen }
       passed_over.get_or_insert(cell, []).push(Alternative {
         rival: bids.suppliers[swap.rival].terms.name,
@@ -31,11 +93,15 @@ pub fn Review.new(take bids: Comparison) -> Review {
 
 // The greatest saving comes first.
 pub fn Review.alternatives(self, cell: Cell) -> [Alternative] {
+  claim result == (@passed_over.get(cell) else [])
+
   if @passed_over.get(cell) is some(found) { found } else { [] }
 }
 
 // The reason for an award, provided that it was written with all of its cheaper rivals in view.
 pub fn Review.current_reason(self, cell: Cell) -> Words? {
+  claim if result is some(text) { rules.offer_in(@bids, cell)?.reason?.text == text }
+
   reason = try @bids.offer(cell)?.reason
   if @alternatives(cell).all(each => reason.rivals.has(each.rival)) { reason.text } else { none }
 }
@@ -59,6 +125,11 @@ pub fn Review.unexplained(self) -> List<Cell> {
 
 // The comparison with this as the reason for passing over an award's present rivals.
 pub fn Review.with_reason(self, cell: Cell, text: Words) -> Comparison {
+  claim rules.offer_in(result, cell)?.reason is some(reason)
+    and reason.text == text
+    and reason.rivals == @alternatives(cell).map(each => each.rival)
+  claim rules.differs_only_in(cell, @bids, result)
+
   var bids = copy @bids
   bids.give_reason(cell, offer.Reason { text, rivals: @alternatives(cell).map(each => each.rival) })
   bids
