@@ -1,4 +1,6 @@
 // The exported comparison, as one web page that can be mailed or printed.
+part proofs/report
+
 import markup
 import time
 import ./comparison { Cell, Comparison }
@@ -6,6 +8,7 @@ import ./entry
 import ./money { cents_text }
 import ./offer { Offer }
 import ./review { Review }
+import ./rules
 import ./supplier { Terms }
 import ./wording
 
@@ -14,29 +17,69 @@ const style: Html = embed "report_style.html"
 // `first` is the first award that passes over a cheaper offer with no reason.
 pub data ReasonMissing { first: Cell }
 
+spec fn shows(whole: Html, part: Html) -> Bool { whole.text().bytes.contains(part.text().bytes) }
+
 pub fn page(review: Review, now: Moment) -> Html {
   // Nothing is exported while a reason is missing.
   claim if succeeds {
     every cell: Cell { not review.needs_reason(cell) }
   }
 
+  // Nothing else stops it, and it names an award that does need one.
+  claim if fails ReasonMissing(missing) { review.needs_reason(missing.first) }
+
+  // Every offer is on the page, with its reason if it needs one.
+  claim if succeeds {
+    every cell: Cell {
+      if rules.offer_in(review.bids, cell) is not none { shows(result, offer_rows(review, cell)) }
+    }
+  }
+
   if review.unexplained().first() is some(first) { fail ReasonMissing { first } }
   bids = review.bids
   var sections = List<Html>()
-  for item in 0..bids.items.size { sections.push(item_section(review, item)) }
+  for item in 0..bids.items.size {
+    invariant sections.size == item
+    invariant every done in 0..item { sections[done] == item_section(review, done) }
+
+    sections.push(item_section(review, item))
+  }
+
   verdict_class = if wording.short_item_count(bids) > 0 { "problem" } else { "" }
 
-  """
+  top: Html = """
     <!doctype html>
     <html lang="en"><meta charset="utf-8"><title>{bids.heading.title}</title>{style}
     <h1>{bids.heading.title}</h1>
     <p class="note">Bid comparison, exported {timestamp(now)}. Costs are in {bids.heading.currency}, and days count from the order.</p>
     <p class="summary">{wording.full_cost(bids)}. <span class="{verdict_class}">{wording.verdict(bids)}.</span></p>
-    {need_table(bids)}{supplier_table(bids)}{sections}
+    {need_table(bids)}{supplier_table(bids)}
+    """
+  bottom: Html = """
+
     <p class="note">"Alone" is what an offer would cost as the only order from its supplier: whole packs for the whole need, or else all of its stock, with their discount and the delivery charge.
     A cheaper offer qualifies if it arrives by the deadline, and has stock left that would lower the full cost.</p>
     </html>
     """
+  whole = framed(top, sections, bottom)
+  prove every cell: Cell {
+    if rules.offer_in(bids, cell) is not none { shows(whole, offer_rows(review, cell)) }
+  } by {
+    nested(whole, sections[cell.item], offer_rows(review, cell))
+  }
+
+  whole
+}
+
+fn framed(top: Html, parts: List<Html>, bottom: Html) -> Html {
+  claim every part in parts { shows(result, part) }
+
+  whole: Html = "{top}{parts}{bottom}"
+  prove every at, part in parts { shows(whole, part) } by {
+    in_frame(whole, top, parts, bottom, at)
+  }
+
+  whole
 }
 
 fn timestamp(now: Moment) -> Text {
@@ -94,23 +137,51 @@ fn supplier_table(bids: Comparison) -> Html {
 }
 
 fn item_section(review: Review, item: Size) -> Html {
+  claim every supplier in 0..review.bids.suppliers.size {
+    cell = Cell { item, supplier }
+    if rules.offer_in(review.bids, cell) is not none { shows(result, offer_rows(review, cell)) }
+  }
+
   bids = review.bids
   var rows = List<Html>()
   for supplier in 0..bids.suppliers.size {
+    invariant every done in 0..supplier {
+      earlier = Cell { item, supplier: done }
+      if rules.offer_in(bids, earlier) is not none { rows.has(offer_rows(review, earlier)) }
+    }
+
     cell = Cell { item, supplier }
-    offer = bids.offer(cell) else continue
-    rows.push(offer_row(bids, cell, offer))
-    if not review.alternatives(cell).is_empty() { rows.push(reason_row(review, cell)) }
+    if bids.offer(cell) is not none { rows.push(offer_rows(review, cell)) }
   }
 
   name = bids.items[item].name
   if rows.is_empty() { return "<h2>{name}</h2><p>Nobody quoted for this.</p>" }
 
-  """
+  top: Html = """
     <h2>{name}</h2>
     <table><tr><th>Supplier<th>Arrives<th>Quote<th class="number">Packs in stock<th class="number">Alone, delivered<th class="number">Award<th class="number">Goods</tr>
-    {rows}</table>
+
     """
+  framed(top, rows, "</table>")
+}
+
+fn offer_rows(review: Review, cell: Cell) -> Html {
+  // If an award passes over anything, the next row ends with the reason that was written for it.
+  claim rules.offer_in(review.bids, cell) is some(own)
+    and result.text().starts_with(offer_row(review.bids, cell, own).text())
+    and if review.alternatives(cell).is_empty() {
+      result == offer_row(review.bids, cell, own)
+    } else {
+      own.reason is some(reason)
+        and result.text().ends_with(
+          reason_line(review.bids.suppliers[cell.supplier].terms.name, reason.text).text().bytes
+            + "</tr>".bytes
+        )
+    }
+
+  offer = review.bids.offer(cell) else panic("only a quoted cell has a row")
+  row = offer_row(review.bids, cell, offer)
+  if review.alternatives(cell).is_empty() { row } else { "{row}{reason_row(review, cell)}" }
 }
 
 fn offer_row(bids: Comparison, cell: Cell, offer: Offer) -> Html {
@@ -141,5 +212,9 @@ fn reason_row(review: Review, cell: Cell) -> Html {
   }
 
   chosen = review.bids.suppliers[cell.supplier].terms.name
-  "<tr class='reason'><td><td colspan='6'>{rivals}<p><b>Reason for choosing {chosen}:</b> {reason}</p></tr>"
+  "<tr class='reason'><td><td colspan='6'>{rivals}{reason_line(chosen, reason)}</tr>"
+}
+
+fn reason_line(chosen: Str, reason: Str) -> Html {
+  "<p><b>Reason for choosing {chosen}:</b> {reason}</p>"
 }
