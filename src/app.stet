@@ -13,19 +13,23 @@ pub type Dialog = form(Form, problem: form.Problem?) | removal | help
 
 pub type Removable = quote | item | supplier
 
-pub data App {
+pub type App {
   // This is Frozen because the App is copied at every key.
-  review: Frozen<Review>,
+  pub readonly review: Frozen<Review>,
   // The comparison as it was before each change, for undo.
-  past: List<Frozen<Comparison>> = [],
-  cursor: Cell = Cell { item: 0, supplier: 0 },
+  pub readonly past: List<Frozen<Comparison>> = [],
+  pub cursor: Cell = Cell { item: 0, supplier: 0 },
   // The award that's being typed into the selected cell.
-  typed: Text = "",
-  notice: Notice? = none,
-  dialog: Dialog? = none,
-  is_unsaved: Bool = false,
-  save_problem: Text? = none,
+  pub typed: Text = "",
+  pub notice: Notice? = none,
+  pub dialog: Dialog? = none,
+  pub readonly is_unsaved: Bool = false,
+  pub save_problem: Text? = none,
 }
+  // Every change to the comparison leaves it due to be saved, and it stays so until it has been.
+  claim every method except [note_saved] {
+    if old @is_unsaved or @review.bids != old @review.bids { @is_unsaved }
+  }
 
 pub fn App.new(take bids: Comparison) -> App { App { review: Frozen.of(Review(bids)) } }
 
@@ -42,6 +46,12 @@ pub fn App.bids(self) -> read Comparison { @review.bids }
 // The grid has no cells until there's an item and a supplier.
 pub fn App.selected(self) -> Cell? {
   if @bids().items.is_empty() or @bids().suppliers.is_empty() { none } else { @cursor }
+}
+
+pub fn App.note_saved(edit self) {
+  claim @review.bids == old @review.bids
+
+  (@is_unsaved, @save_problem) = (false, none)
 }
 
 pub fn App.inform(edit self, message: Str) { @notice = :info(message) }

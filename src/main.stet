@@ -21,19 +21,33 @@ const time_to_stop = 5s
 
 const save_interval = 200ms
 
+claim never uses App.note_saved except [autosave]
+claim never uses storage.save_export except [export]
+
 // Work goes on after a failure, which stays on the screen until a later try succeeds.
 fn autosave(folder: Path, edit app: App) {
+  claim before App.note_saved(noted) {
+    last storage.save(_, saved) returned _ and saved == noted.bids()
+  }
+
+  claim if storage.save failed _ { app.is_unsaved and app.save_problem is not none }
+
   if app.is_unsaved and ui.every("save", save_interval) {
     storage.save(folder, app.bids()) catch e {
       app.save_problem = "{e}"
       return
     }
 
-    (app.is_unsaved, app.save_problem) = (false, none)
+    app.note_saved()
   }
 }
 
 fn export(folder: Path, edit app: App) {
+  // What's written is the page for the comparison as it is now.
+  claim before storage.save_export(_, written) {
+    last report.page(shown, _) returned made and made == written and shown.bids == (old app).bids()
+  }
+
   page = report.page(app.review, Clock.now()) catch e { return app.ask_before_export(e.first) }
   name = storage.save_export(folder, page) catch e { return app.warn("Not exported: {e}") }
   app.inform("Exported to {name}")

@@ -4,7 +4,9 @@ import extra/tui
 import server/scenarios { HostProcess, becomes_true, read_file, start_command, write_file }
 import ./comparison { Comparison }
 import ./offer
+import ./quote
 import ./samples { cell, delta, flood, large_packs_against, packs_of, tarpaulins }
+import ./supplier
 
 const saved_file = "flood/bids.json"
 const leave_full_screen = "\x1b[?1049l"
@@ -158,4 +160,27 @@ test "an export that can't be written says so" with scenarios {
     scenarios.set_disk_fault(:full)
     press(program, "x", "Not exported")
   })
+}
+
+test "an undo is saved like any other change" with scenarios {
+  scenarios.run(main, autostart: false, () => {
+    program = start_on_flood()
+    press(program, "60\r", "Full cost 5,600.00")
+    expect becomes_true(1s, () => saved_cost() == 5_600_00)
+    press(program, "u", "Full cost 0.00")
+    expect becomes_true(1s, () => saved_cost() == 0)
+  })
+}
+
+test "any terms, quote and reason read back as they were saved" (
+  terms: supplier.Terms,
+  quoted: quote.Quote,
+  reason: offer.Reason,
+) {
+  var bids = flood()
+  bids.put_supplier(delta, supplier.Terms { ..terms, name: "Delta", currency: "GBP" })
+  bids.put_quote(cell(tarpaulins, delta), quoted)
+  bids.award(cell(tarpaulins, delta), quoted.stock)
+  bids.give_reason(cell(tarpaulins, delta), reason)
+  expect json.decode_saved<Comparison>(storage.contents(bids)) == bids
 }

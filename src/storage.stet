@@ -34,7 +34,11 @@ pub fn load(folder: Path) -> Comparison? {
 
 pub fn contents(bids: Comparison) -> Text { json.encode(bids) + "\n" }
 
-pub fn save(folder: Path, bids: Comparison) { io.save("{folder}/bids.json", contents(bids)) }
+pub fn save(folder: Path, bids: Comparison) {
+  claim if succeeds { io.save returned _ }
+
+  io.save("{folder}/bids.json", contents(bids))
+}
 
 // Returns the name of the file, to show.
 pub fn save_export(folder: Path, page: Html) -> Text {
