@@ -120,6 +120,13 @@ pub fn Comparison.put_item(edit self, at: Size, take item: Item) {
 }
 
 pub fn Comparison.remove_item(edit self, at: Size) {
+  // Each item that's left keeps its own offers.
+  claim @items == (old @items).without(at)
+  claim @suppliers.size == (old @suppliers).size and every position, was in old @suppliers {
+    @suppliers[position].terms == was.terms
+      and @suppliers[position].offers == was.offers.without(at)
+  }
+
   _ = @items.remove(at)
   for edit supplier in @suppliers { _ = supplier.offers.remove(at) }
 }
@@ -143,7 +150,11 @@ pub fn Comparison.put_supplier(edit self, at: Size, terms: Terms) {
   }
 }
 
-pub fn Comparison.remove_supplier(edit self, at: Size) { _ = @suppliers.remove(at) }
+pub fn Comparison.remove_supplier(edit self, at: Size) {
+  claim @suppliers == (old @suppliers).without(at) and @items == old @items
+
+  _ = @suppliers.remove(at)
+}
 
 pub fn Comparison.put_quote(edit self, cell: Cell, take quote: Quote) {
   spec packs = rules.offer_in(old self, cell)?.awarded else 0
@@ -161,6 +172,8 @@ pub fn Comparison.put_quote(edit self, cell: Cell, take quote: Quote) {
 }
 
 pub fn Comparison.remove_quote(edit self, cell: Cell) {
+  claim rules.offer_in(self, cell) is none and rules.differs_only_in(cell, old self, self)
+
   @suppliers[cell.supplier].offers[cell.item] = none
 }
 

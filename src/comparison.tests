@@ -48,6 +48,13 @@ test "a supplier can't be entered twice, which would charge their delivery twice
   bids.put_supplier(delta, in_dollars("DELTA", 150, 5))
 }
 
+test "an item can't be entered twice" {
+  var bids = flood()
+  expect bids.put_item(3, Item { name: "SOAP", unit: "kg", need: 1 }) fails NameTaken {
+    name: "Soap",
+  }
+}
+
 test "removing a row or a column leaves the other awards where they belong" {
   var bids = flood()
   bids.award(cell(tarpaulins, coast), 1)

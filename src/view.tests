@@ -127,6 +127,16 @@ test "a removal takes its awards with it, and can be undone" {
   expect desk.press("uu").contains("nothing to undo") and desk.app.bids() == flood()
 }
 
+test "a removal takes only what's at the cursor" {
+  (key, cost, gone) =
+    each(("o", "690.00", "2 of 80 packs"), ("i", "690.00", "Soap"), ("s", "300.00", "Delta"))
+  var desk = desk_with(App(flood()))
+  before = desk.press("1{right}4{down}2\r")
+  expect before.contains("Full cost 750.00") and before.contains(gone)
+  after = desk.press("d{key}")
+  expect after.contains("Full cost {cost}") and not after.contains(gone)
+}
+
 test "the cursor stays in a grid that shrinks to nothing" {
   screen = screen_after("{down}{down}{right}{right}dsdidsdidsdidsdi")
   expect screen.contains("Esc     nothing") and screen.contains("No items yet")
