@@ -53,6 +53,12 @@ test "a lower price that its delivery charge cancels is a tie, and not cheaper" 
   expect savings(bids) == [10_00]
 }
 
+test "a cent on the goods is a saving, even for part of an award" {
+  var bids = two_suppliers(0, 0)
+  award_over(edit bids, 0, packs_of(1, 1, 100), 100, packs_of(1, 0.99, 1))
+  expect savings(bids) == [1]
+}
+
 test "dearer goods are cheaper if they save the whole delivery" {
   var bids = two_suppliers(50, 0)
   for item in 0..2 {

@@ -1,4 +1,5 @@
 // A Session runs the view with no terminal.
+import ./comparison
 import ./model { amount }
 import ./samples { cell, coast, delta, flood, tarpaulins }
 import ./worlds { World }
@@ -238,4 +239,25 @@ test "the grid's figures agree with a plain model" (world: World) {
 test "the working says when an award is too late, and not when it comes on the deadline" {
   expect screen_after("{right}{right}4\r").contains("4 packs (100 sheets) for 770.00 USD, too late")
   expect screen_after("{right}4\r").contains("4 packs (20 sheets) for 240.00 USD\n")
+}
+
+test "the working shows the greatest saving, and a reason is asked with every rival in view" {
+  var bids = flood()
+  bids.set_heading(comparison.Heading { ..bids.heading, deadline: 6 })
+  var desk = desk_with(App(bids))
+  expect desk.press("{right}200\r").contains("Cheaper  Euro saves 3,900.00 USD")
+  lines = desk.press("r").lines().filter(line => not line.starts_with("Cheaper"))
+  for saving in ["Euro saves 3,900.00 USD", "Coast saves 1,600.00 USD"] {
+    expect lines.any(line => line.contains(saving))
+  }
+}
+
+test "each award that needs a reason is counted" {
+  expect screen_after("{down}105{up}{right}200\r").contains("2 reasons needed")
+}
+
+test "a lower price for a pack isn't shown as an amount off" {
+  screen = screen_after("\r\r\r\r\x1550=11000\r50\r")
+  expect screen.contains("12,500.00 KES; 11,000.00 a pack from 50 packs")
+  expect screen.contains("50 packs (500 sheets) for 4,400.00 USD, 11,000.00 a pack\n")
 }
