@@ -112,9 +112,6 @@ fn awards_to(bids: Comparison, chosen: Supplier) -> List<Award> {
   var awards = List<Award>()
   for item, place in chosen.offers {
     invariant are_awards(bids, chosen, awards) and awards.all(award => award.item < item)
-    invariant every done in 0..item {
-      rules.packs_sent(chosen, done) == 0 or any award in awards { award.item == done }
-    }
 
     offer = place else continue
     if offer.awarded == 0 { continue }

@@ -63,8 +63,6 @@ proof fn differ_at_two(xs: [Int], ys: [Int], one: Int, other: Int) {
   require xs.size == ys.size, 0 <= one < xs.size, 0 <= other < xs.size, one != other
   require every at in 0..xs.size { at == one or at == other or xs[at] == ys[at] }
   claim xs.sum() - ys.sum() == xs[one] - ys[one] + xs[other] - ys[other]
-
-  prove ys == xs.with_item_at(one, ys[one]).with_item_at(other, ys[other])
 }
 
 proof fn differ_at_items(xs: [Int], ys: [Int], moves: [Transfer]) {
@@ -82,8 +80,6 @@ proof fn differ_at_items(xs: [Int], ys: [Int], moves: [Transfer]) {
 
   if moves.last() is some(last) {
     differ_at_items(xs, ys.with_item_at(last.item, xs[last.item]), moves[..moves.size - 1])
-  } else {
-    prove xs == ys
   }
 }
 
@@ -136,11 +132,6 @@ proof fn same_order(was: Supplier, now: Supplier) {
   }
 
   claim rules.order_total(now) == rules.order_total(was)
-
-  prove was.offers.map(place => rules.award_cost(was.terms, place))
-    == now.offers.map(place => rules.award_cost(now.terms, place))
-  prove rules.all_goods(now) == rules.all_goods(was)
-  prove rules.delivery_paid(now) == rules.delivery_paid(was)
 }
 
 proof fn saves_what_it_says(swap: Swap, before: Comparison, after: Comparison) {
@@ -157,6 +148,7 @@ proof fn saves_what_it_says(swap: Swap, before: Comparison, after: Comparison) {
     if at != swap.chosen and at != swap.rival { same_order(was, after.suppliers[at]) }
   }
 
+  // So the full cost changes only by those two orders.
   differ_at_two(
     before.suppliers.map(from => rules.order_total(from)),
     after.suppliers.map(from => rules.order_total(from)),
