@@ -108,6 +108,7 @@ fn check_name(name: Str, names: [Text], position: Size) {
 // Replaces the item at this position, or adds one just past the last.
 pub fn Comparison.put_item(edit self, at: Size, take item: Item) {
   require at <= @items.size
+  claim if succeeds { @items[at] == old item }
   claim every cell: Cell { rules.offer_in(self, cell) == rules.offer_in(old self, cell) }
 
   check_name(item.name, @items.map(other => other.name), at)
@@ -136,6 +137,7 @@ pub fn Comparison.remove_item(edit self, at: Size) {
 pub fn Comparison.put_supplier(edit self, at: Size, terms: Terms) {
   require at <= @suppliers.size
   require terms.currency != @heading.currency or terms.rate == money.par
+  claim if succeeds { @suppliers[at].terms == terms }
   claim every cell: Cell { rules.offer_in(self, cell) == rules.offer_in(old self, cell) }
 
   check_name(terms.name, @suppliers.map(other => other.terms.name), at)

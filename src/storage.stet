@@ -35,6 +35,7 @@ pub fn load(folder: Path) -> Comparison? {
 pub fn contents(bids: Comparison) -> Text { json.encode(bids) + "\n" }
 
 pub fn save(folder: Path, bids: Comparison) {
+  claim before io.save(_, written, _) { written == contents(bids).bytes }
   claim if succeeds { io.save returned _ }
 
   io.save("{folder}/bids.json", contents(bids))
@@ -42,6 +43,9 @@ pub fn save(folder: Path, bids: Comparison) {
 
 // Returns the name of the file, to show.
 pub fn save_export(folder: Path, page: Html) -> Text {
+  claim before io.save(_, written, _) { written == page.text().bytes }
+  claim if succeeds { io.save returned _ }
+
   path: Path = "{folder}/comparison.html"
   io.save(path, page.text())
   path.display()
