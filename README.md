@@ -50,23 +50,37 @@ The search is exact for every award and stock that can be entered, up to 99,999,
 that it may miss a cent on each award that comes only from rounding.
 
 ## What's proved
-- An award is whole packs within the stock, however it or its quote is changed.
-- A supplier's order costs its goods plus one delivery charge, or nothing if there's no award.
-  Adding the orders up to the full cost is only tested.
-- An item's shortfall is its need less the units that arrive by the deadline, or else zero.
-- A number of packs is priced by the best discount that it reaches, and never by one that it
-  doesn't. The price of one pack under a discount is only tested.
-- A conversion gives the nearest cent, and suppliers who share a currency share its rate.
-- A move of one award stays within the rival's stock, supplies the units that it's asked to replace,
-  and saves what it says on the goods. Working out those units, adding up moves and delivery
-  charges, and that no move saves more are only tested.
-- No export is made while a cheaper offer that was found has no reason. Finding those offers, and
-  printing the reasons, are only tested.
+The proofs are about the figures that the program works out, and cover the calls that finish. They
+don't rule out a panic. The arithmetic that they're held to is in src/rules.stet.
+
+- **Awards.** An award is whole packs within the stock, and any such award is accepted. Changing an
+  award, a quote or a reason touches no other cell, and changing an item or a supplier keeps every
+  award. A removal leaves the other offers with their own items and suppliers.
+- **Prices.** An award costs the packs that it has now, each at the lowest price that this many
+  packs earn, converted to the nearest cent. Suppliers who share a currency share its rate.
+- **The full cost** is the sum of the orders. An order is its goods plus one delivery charge, or
+  nothing if there's no award. An offer's cost alone is proved too, but dividing that into "each" is
+  only tested.
+- **The need.** Units count as in time only if they arrive by the deadline, and otherwise as late.
+  A shortfall is the need less those in time, or else zero.
+- **Moves.** Every move that's found is to a rival who's in time, and can be entered. Making it
+  lowers the full cost by exactly what it says, with all of its awards and both delivery charges,
+  and adds to no shortfall. The marked awards are just those in these moves. That no cheaper offer
+  is missed, that no move saves more, and how marks and moves are shown, are only tested.
+- **Reasons.** The export is refused just when a marked award lacks a reason that answers all of its
+  rivals. The page has every offer's row, and a marked award's row is followed by the reason that
+  was written for it. What those rows say otherwise, and which figure goes in which column of any
+  table, are only tested.
+- **Saving.** A change that's made through `App`'s methods, as all are, stays due to be saved until
+  a save of it succeeds, and a failed save is recorded. That the save is tried, that its failure is
+  shown, and the last save on quitting are only tested.
 
 ## What's only tested or checked
-Costs and shortfalls are compared with a plain model, and the search for cheaper offers with making
-every possible move in small comparisons. The forms, the screen, undo, saving and the export are
-tested, as is a comparison of 100 items and 30 suppliers with the largest numbers allowed. A saved
-file is checked when it's opened, and refused if it's damaged or awards more than a stock.
+- The export's tables and the grid are read back cell by cell, and compared with a plain model on
+  small generated comparisons.
+- The search for cheaper offers is compared with making every possible move in small comparisons.
+- Reading what's typed, the keys, the forms, the wording, undo and the saved file are tested, as is
+  a comparison of 100 items and 30 suppliers with the largest numbers allowed.
+- A saved file is checked when it's opened, and refused if it's damaged or awards more than a stock.
 
 NOTES.md has the open questions, and the smaller rules.
