@@ -56,6 +56,22 @@ test "an award is saved without being asked, and survives a power cut" with scen
   })
 }
 
+test "an award is on the disk by the time that the screen shows it" with scenarios {
+  scenarios.run(main, autostart: false, () => {
+    program = start_on_flood()
+    program.type_text("60\r")
+
+    // `press` looks too seldom to catch the first frame.
+    for _ in 0..1000 {
+      if screen(program).contains("Full cost 5,600.00") { break }
+      scenarios.wait(1ms)
+    }
+
+    scenarios.power_loss()
+    expect saved_cost() == 5_600_00
+  })
+}
+
 test "Ctrl-C and a signal both save, and put the terminal back" with scenarios {
   scenarios.run(main, autostart: false, () => {
     first = start_on_flood()
