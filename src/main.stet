@@ -26,6 +26,9 @@ claim never uses storage.save_export except [export]
 
 // Work goes on after a failure, which stays on the screen until a later try succeeds.
 fn autosave(folder: Path, edit app: App) {
+  // Whatever has changed is now saved, or else there's a problem to show.
+  claim not app.is_unsaved or app.save_problem is not none
+
   claim before App.note_saved(noted) {
     last storage.save(_, saved) returned _ and saved == noted.bids()
   }
