@@ -36,5 +36,5 @@
   under a billion, prices under ten billion with 3 places, and a rate's sides at most ten million
   with 6 places.
 - Undo goes back as far as the start of this run.
-- A folder can be open in one window at a time. A failed save is shown and tried again, and work
-  that still can't be saved at the end is printed, with exit code 1.
+- A folder can be open in one window at a time. A change is saved before it's shown. A failed save is
+  shown and tried again, and work that still can't be saved at the end is printed, with exit code 1.

@@ -72,8 +72,9 @@ don't rule out a panic. The arithmetic that they're held to is in src/rules.stet
   was written for it. What those rows say otherwise, and which figure goes in which column of any
   table, are only tested.
 - **Saving.** A change that's made through `App`'s methods, as all are, stays due to be saved until
-  a save of it succeeds, and a failed save is recorded. That the save is tried, that its failure is
-  shown, and the last save on quitting are only tested.
+  a save of it succeeds. The step that saves leaves nothing unsaved without recording a problem.
+  That this step comes before the change is shown, that the problem is shown, the later tries and
+  the last save on quitting are only tested.
 
 ## What's only tested or checked
 - The export's tables and the grid are read back cell by cell, and compared with a plain model on

@@ -19,12 +19,13 @@ Options is cli.Cli { folder as "FOLDER" }
 // How long the program has to finish after a signal such as SIGTERM.
 const time_to_stop = 5s
 
-const save_interval = 200ms
+const retry_interval = 200ms
 
 claim never uses App.note_saved except [autosave]
 claim never uses storage.save_export except [export]
 
-// Work goes on after a failure, which stays on the screen until a later try succeeds.
+// Saves a change before it's painted, since a terminal that stops taking output can hold up all
+// that comes after. Work goes on after a failure, which stays on the screen until a retry succeeds.
 fn autosave(folder: Path, edit app: App) {
   // Whatever has changed is now saved, or else there's a problem to show.
   claim not app.is_unsaved or app.save_problem is not none
@@ -35,7 +36,7 @@ fn autosave(folder: Path, edit app: App) {
 
   claim if storage.save failed _ { app.is_unsaved and app.save_problem is not none }
 
-  if app.is_unsaved and ui.every("save", save_interval) {
+  if app.is_unsaved and (app.save_problem is none or ui.every("retry", retry_interval)) {
     storage.save(folder, app.bids()) catch e {
       app.save_problem = "{e}"
       return

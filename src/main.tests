@@ -23,6 +23,17 @@ fn press(program: HostProcess, keys: Str, expected: Str) {
   expect becomes_true(1s, () => screen(program).contains(expected))
 }
 
+// Like `press`, but it stops at the first screen with the text, before any timer can fire.
+fn first_screen_after(program: HostProcess, keys: Str, expected: Str) -> Text {
+  program.type_text(keys)
+  for _ in 0..1000 {
+    if screen(program).contains(expected) { return screen(program) }
+    scenarios.wait(1ms)
+  }
+
+  panic("it didn't show {expected}")
+}
+
 fn start(expected: Str) -> HostProcess {
   program = start_command("flood", has_terminal: true)
   expect becomes_true(1s, () => screen(program).contains(expected))
@@ -58,17 +69,17 @@ test "an award is saved without being asked, and survives a power cut" with scen
 
 test "an award is on the disk by the time that the screen shows it" with scenarios {
   scenarios.run(main, autostart: false, () => {
-    program = start_on_flood()
-    program.type_text("60\r")
-
-    // `press` looks too seldom to catch the first frame.
-    for _ in 0..1000 {
-      if screen(program).contains("Full cost 5,600.00") { break }
-      scenarios.wait(1ms)
-    }
-
+    _ = first_screen_after(start_on_flood(), "60\r", "Full cost 5,600.00")
     scenarios.power_loss()
     expect saved_cost() == 5_600_00
+  })
+}
+
+test "an award that couldn't be saved is never shown without a warning" with scenarios {
+  scenarios.run(main, autostart: false, () => {
+    program = start_on_flood()
+    scenarios.set_disk_fault(:full)
+    expect first_screen_after(program, "60\r", "Full cost 5,600.00").contains("NOT SAVED")
   })
 }
 
@@ -104,6 +115,24 @@ test "a failed save is shown, and tried again" with scenarios {
     press(program, "60\r", "NOT SAVED")
     scenarios.set_disk_fault(:ok)
     expect becomes_true(1s, () => not screen(program).contains("NOT SAVED"))
+    expect saved_cost() == 5_600_00
+  })
+}
+
+test "a save that failed is tried once more, however the program ends" with scenarios {
+  scenarios.run(main, autostart: false, () => {
+    program = start_on_flood()
+    scenarios.set_disk_fault(:full)
+    _ = first_screen_after(program, "60\r", "NOT SAVED")
+    scenarios.set_disk_fault(:ok)
+    match each(0..4) {
+      0 => program.type_text("q")
+      1 => program.type_text("\x03")
+      2 => program.signal(:term)
+      else => program.signal(:hup)
+    }
+
+    _ = program.wait_for_exit(1s)
     expect saved_cost() == 5_600_00
   })
 }
