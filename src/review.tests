@@ -38,6 +38,22 @@ test "a reason doesn't excuse a rival who qualified later" {
   expect Review(bids).alternatives(dear_award).map(each => each.rival) == ["Euro", "Coast"]
 }
 
+test "a reason doesn't excuse another supplier who takes its rival's name" {
+  var bids = explained()
+  if each(false, true) {
+    bids.remove_supplier(coast)
+  } else {
+    bids.put_supplier(coast, in_dollars("Coast (withdrawn)", 0, 6))
+  }
+
+  // That's Euro, or else a new supplier.
+  at = bids.suppliers.size - each(1, 0)
+  bids.put_supplier(at, in_dollars("Coast", 0, 3))
+  bids.put_quote(cell(tarpaulins, at), packs_of(25, 175, 100))
+  award = cell(tarpaulins, if bids.suppliers[0].terms.name == "Delta" { 0 } else { delta })
+  expect Review(bids).unexplained() == [award]
+}
+
 test "a reason goes when its award is cleared" {
   var bids = explained()
   bids.award(dear_award, 0)
