@@ -34,6 +34,16 @@ pub type Comparison {
     if supplier.terms.currency == @heading.currency { supplier.terms.rate == money.par }
   }
 
+  // Only writing a reason makes it answer a supplier. A removal shifts the positions, so it has
+  // claims of its own, which keep each name and reason with its supplier.
+  claim every method except [give_reason, remove_item, remove_supplier] {
+    every cell: Cell {
+      every rival: Size {
+        if rules.answers(self, cell, rival) { rules.answers(old self, cell, rival) }
+      }
+    }
+  }
+
 pub Comparison is Json { is_saved = true }
 
 pub data NameTaken { name: Text }

@@ -106,6 +106,13 @@ pub spec fn shortfall(bids: Comparison, item: Int) -> Int {
   max(need - units_in_time(bids, item), 0)
 }
 
+// The reason in this cell excuses passing over the supplier at this position.
+pub spec fn answers(bids: Comparison, cell: Cell, rival: Size) -> Bool {
+  offer_in(bids, cell)?.reason is some(reason)
+    and bids.suppliers.get(rival) is some(from)
+    and reason.rivals.has(from.terms.name)
+}
+
 // Nothing differs but the offer in this cell.
 pub spec fn differs_only_in(cell: Cell, before: Comparison, after: Comparison) -> Bool {
   after.heading == before.heading
