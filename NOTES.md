@@ -25,8 +25,8 @@
   part of an award, or several of one supplier's awards together. The awards that are marked are
   those in its best move. Between equal moves, either may be shown.
 - A reason answers the rivals that were cheaper when it was written. If another becomes cheaper, or
-  one is renamed, it has to be confirmed again. Clearing the award drops it, and it's left out of
-  the export while nothing is cheaper.
+  one is renamed or entered anew, it has to be confirmed again, even under a name that it answered
+  before. Clearing the award drops it, and it's left out of the export while nothing is cheaper.
 - A shortfall doesn't stop the export, which shows it. Each export replaces the last.
 - A stock can't be lowered below its award: the award has to be reduced first.
 - Changing a rate changes it for every supplier in that currency. Changing a supplier's currency

@@ -68,9 +68,9 @@ don't rule out a panic. The arithmetic that they're held to is in src/rules.stet
   and adds to no shortfall. The marked awards are just those in these moves. That no cheaper offer
   is missed, that no move saves more, and how marks and moves are shown, are only tested.
 - **Reasons.** The export is refused just when a marked award lacks a reason that answers all of its
-  rivals. The page has every offer's row, and a marked award's row is followed by the reason that
-  was written for it. What those rows say otherwise, and which figure goes in which column of any
-  table, are only tested.
+  rivals. Adding or renaming a supplier never makes an old reason answer them. The page has every
+  offer's row, and a marked award's row is followed by the reason that was written for it. What
+  those rows say otherwise, and which figure goes in which column of any table, are only tested.
 - **Saving.** A change that's made through `App`'s methods, as all are, stays due to be saved until
   a save of it succeeds. The step that saves leaves nothing unsaved without recording a problem.
   That this step comes before the change is shown, that the problem is shown, the later tries and

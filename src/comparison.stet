@@ -148,9 +148,18 @@ pub fn Comparison.put_supplier(edit self, at: Size, terms: Terms) {
   require at <= @suppliers.size
   require terms.currency != @heading.currency or terms.rate == money.par
   claim if succeeds { @suppliers[at].terms == terms }
-  claim every cell: Cell { rules.offer_in(self, cell) == rules.offer_in(old self, cell) }
+  claim every cell: Cell {
+    if fails or (old @suppliers).get(at)?.terms.name == terms.name {
+      rules.offer_in(self, cell) == rules.offer_in(old self, cell)
+    } else {
+      rules.has_forgotten(terms.name, rules.offer_in(old self, cell), rules.offer_in(self, cell))
+    }
+  }
 
   check_name(terms.name, @suppliers.map(other => other.terms.name), at)
+
+  // If the name is new to them, a reason that has it was written about whoever had it before.
+  if @suppliers.get(at)?.terms.name != terms.name { @forget_rival(terms.name) }
   for edit other in @suppliers {
     if other.terms.currency == terms.currency { other.terms.rate = terms.rate }
   }
@@ -160,6 +169,17 @@ pub fn Comparison.put_supplier(edit self, at: Size, terms: Terms) {
   } else {
     @suppliers.push(Supplier { terms, offers: List<Offer?>.filled(@items.size, none) })
   }
+}
+
+fn Comparison.forget_rival(edit self, name: Str) {
+  claim @heading == old @heading and @items == old @items
+  claim @suppliers.size == (old @suppliers).size and every at, was in old @suppliers {
+    @suppliers[at].terms == was.terms and every item, place in was.offers {
+      rules.has_forgotten(name, place, @suppliers[at].offers[item])
+    }
+  }
+
+  for edit supplier in @suppliers { supplier.forget_rival(name) }
 }
 
 pub fn Comparison.remove_supplier(edit self, at: Size) {

@@ -3,7 +3,7 @@ import ./money { Rate }
 import ./quote { Discount, Quote }
 import ./report
 import ./samples {
-  cell, coast, delta, flood, in_dollars, large_packs_against, packs_of, soap, tarpaulins,
+  cell, coast, delta, euro, flood, in_dollars, large_packs_against, packs_of, soap, tarpaulins,
 }
 import ./supplier { Terms }
 
@@ -52,6 +52,14 @@ test "a reason doesn't excuse another supplier who takes its rival's name" {
   bids.put_quote(cell(tarpaulins, at), packs_of(25, 175, 100))
   award = cell(tarpaulins, if bids.suppliers[0].terms.name == "Delta" { 0 } else { delta })
   expect Review(bids).unexplained() == [award]
+}
+
+test "a reason stands when its rival's terms change, or anyone else is named" {
+  var bids = explained()
+  (at, name) = each((coast, "Coast"), (delta, "Delta Ltd"), (euro, "Europa"), (3, "Inland"))
+  terms = bids.suppliers.get(at)?.terms else in_dollars(name, 0, 1)
+  bids.put_supplier(at, Terms { ..terms, name, delivery: 1 })
+  expect Review(bids).current_reason(dear_award) == "Coast's sample tore."
 }
 
 test "a reason goes when its award is cleared" {

@@ -113,6 +113,14 @@ pub spec fn answers(bids: Comparison, cell: Cell, rival: Size) -> Bool {
     and reason.rivals.has(from.terms.name)
 }
 
+// The same offer, except that its reason doesn't answer anyone of this name.
+pub spec fn has_forgotten(name: Str, before: Offer?, after: Offer?) -> Bool {
+  after?.quote == before?.quote
+    and after?.awarded == before?.awarded
+    and after?.reason?.text == before?.reason?.text
+    and after?.reason?.rivals == before?.reason?.rivals.filter(rival => rival != name)
+}
+
 // Nothing differs but the offer in this cell.
 pub spec fn differs_only_in(cell: Cell, before: Comparison, after: Comparison) -> Bool {
   after.heading == before.heading

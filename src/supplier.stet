@@ -91,3 +91,15 @@ pub fn Supplier.cost(self) -> Cents {
 pub fn Supplier.awarded_units(self, item: Size) -> i128 {
   if @offers[item] is some(offer) { offer.awarded_units() } else { 0 }
 }
+
+// Takes this name out of the rivals that the supplier's reasons answer.
+pub fn Supplier.forget_rival(edit self, name: Str) {
+  claim @terms == old @terms and @offers.size == (old @offers).size
+  claim every item, was in old @offers { rules.has_forgotten(name, was, @offers[item]) }
+
+  for edit place in @offers {
+    if edit place is some(offer) and edit offer.reason is some(reason) {
+      reason.rivals.retain(rival => rival != name)
+    }
+  }
+}
