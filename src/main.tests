@@ -155,6 +155,9 @@ test "a file that breaks a rule is refused, and left alone" with scenarios {
       (`"currency":"EUR"`, `"currency":"KES"`),
       (`"currency":"EUR"`, `"currency":"USD"`),
       (`"heading"`, "heading"),
+      (`"name":"Euro"`, `"name":"Coast"`),
+      (`"name":"Euro"`, `"name":"DELTA"`),
+      (`"name":"Buckets"`, `"name":"soap"`),
     )
     damaged = storage.contents(flood()).replace(valid, broken)
     write_file(saved_file, damaged)
