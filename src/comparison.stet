@@ -34,6 +34,12 @@ pub type Comparison {
     if supplier.terms.currency == @heading.currency { supplier.terms.rate == money.par }
   }
 
+  // A saved file's names are checked by storage, since the JSON reader may only test a claim that's
+  // proved not to panic, and name_key isn't.
+  claim every method {
+    if rules.has_distinct_names(old self) { rules.has_distinct_names(self) }
+  }
+
   // Only writing a reason makes it answer a supplier. A removal shifts the positions, so it has
   // claims of its own, which keep each name and reason with its supplier.
   claim every method except [give_reason, remove_item, remove_supplier] {
@@ -108,6 +114,10 @@ pub fn Comparison.set_heading(edit self, take heading: Heading) {
 
 // Fails if `name` is in `names` anywhere but at its own position.
 fn check_name(name: Str, names: [Text], position: Size) {
+  claim fails == any at, other in names {
+    at != position and unicode.name_key(other) == unicode.name_key(name)
+  }
+
   for at, other in names {
     if at != position and unicode.name_key(other) == unicode.name_key(name) {
       fail NameTaken { name: other }

@@ -2,6 +2,7 @@
 //
 // Nothing here may call the program's own functions, or one slip would change both sides of a
 // claim.
+import unicode
 import ./comparison { Cell, Comparison }
 import ./money { Price, Rate }
 import ./offer { Offer }
@@ -104,6 +105,18 @@ pub spec fn units_late(bids: Comparison, item: Int) -> Int {
 pub spec fn shortfall(bids: Comparison, item: Int) -> Int {
   need = bids.items.get(item)?.need else 0
   max(need - units_in_time(bids, item), 0)
+}
+
+pub spec fn are_distinct(names: [Text]) -> Bool {
+  every i, one in names {
+    every j, other in names { i == j or unicode.name_key(one) != unicode.name_key(other) }
+  }
+}
+
+// A reason knows its rivals by name, and a supplier who's listed twice is paid for delivery twice.
+pub spec fn has_distinct_names(bids: Comparison) -> Bool {
+  are_distinct(bids.items.map(item => item.name))
+    and are_distinct(bids.suppliers.map(from => from.terms.name))
 }
 
 // The reason in this cell excuses passing over the supplier at this position.

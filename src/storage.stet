@@ -3,6 +3,7 @@ import io
 import json
 import markup
 import ./comparison { Comparison }
+import ./rules
 
 pub data Unusable { message: LogLine }
 
@@ -22,6 +23,8 @@ pub fn claim_folder(folder: Path) -> io.Lock {
 
 // Returns none if nothing has been saved yet.
 pub fn load(folder: Path) -> Comparison? {
+  claim if succeeds and result is some(loaded) { rules.has_distinct_names(loaded) }
+
   bytes = io.read("{folder}/bids.json") catch e {
     if e.reason is :missing { return none }
     fail Unusable { message: "can't read the comparison: {e}" }
