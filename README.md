@@ -71,6 +71,7 @@ don't rule out a panic. The arithmetic that they're held to is in src/rules.stet
   rivals. Adding or renaming a supplier never makes an old reason answer them. The page has every
   offer's row, and a marked award's row is followed by the reason that was written for it. What
   those rows say otherwise, and which figure goes in which column of any table, are only tested.
+- **Names.** No change gives two items or two suppliers one name, and no saved file opens with that.
 - **Saving.** A change that's made through `App`'s methods, as all are, stays due to be saved until
   a save of it succeeds. The step that saves leaves nothing unsaved without recording a problem.
   That this step comes before the change is shown, that the problem is shown, the later tries and

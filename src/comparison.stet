@@ -125,6 +125,20 @@ fn check_name(name: Str, names: [Text], position: Size) {
   }
 }
 
+fn check_distinct(names: [Text]) {
+  claim succeeds == rules.are_distinct(names)
+
+  for at, name in names { check_name(name, names, at) }
+}
+
+// Fails if two items or two suppliers share a name, as they may in a file that was edited by hand.
+pub fn Comparison.check_names(self) {
+  claim succeeds == rules.has_distinct_names(self)
+
+  check_distinct(@items.map(item => item.name))
+  check_distinct(@suppliers.map(supplier => supplier.terms.name))
+}
+
 // Replaces the item at this position, or adds one just past the last.
 pub fn Comparison.put_item(edit self, at: Size, take item: Item) {
   require at <= @items.size

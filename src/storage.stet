@@ -30,9 +30,15 @@ pub fn load(folder: Path) -> Comparison? {
     fail Unusable { message: "can't read the comparison: {e}" }
   }
 
-  json.decode_saved<Comparison>(bytes) catch e {
+  bids = json.decode_saved<Comparison>(bytes) catch e {
     fail Unusable { message: "bids.json doesn't hold a valid comparison: {e}" }
   }
+
+  bids.check_names() catch e {
+    fail Unusable { message: "bids.json doesn't hold a valid comparison: {e.name} is listed twice" }
+  }
+
+  bids
 }
 
 pub fn contents(bids: Comparison) -> Text { json.encode(bids) + "\n" }
