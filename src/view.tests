@@ -121,6 +121,13 @@ test "passing over a cheaper offer asks for a reason" {
   expect desk.press("{down}r").contains("No reason is needed.")
 }
 
+test "a reason of several lines is shown on one, and kept as it was written" {
+  var desk = desk_with(App(flood()))
+  written = each("It tore.\nSee the photo.", "\x1b[200~It tore.\r\nSee the photo.\x1b[201~")
+  expect desk.press("{right}200\rr{written}\r").contains("Reason   It tore. See the photo.")
+  expect desk.app.review.current_reason(desk.app.cursor) == "It tore.\nSee the photo."
+}
+
 test "a removal takes its awards with it, and can be undone" {
   var desk = desk_with(App(flood()))
   expect desk.press("60\rd{each("o", "i", "s")}").contains("Full cost 0.00")
