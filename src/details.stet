@@ -1,4 +1,5 @@
 // The lines below the grid, which show the working for the selected cell.
+import unicode
 import extra/term_ui as ui
 import ./comparison { Cell }
 import ./grid { bad, caution }
@@ -37,7 +38,7 @@ fn passed_over(review: Review, cell: Cell) {
   best = alternatives.first() else return
   ui.label("Cheaper  {best.describe(review.bids.heading.currency)}", style: caution)
   if review.current_reason(cell) is some(reason) {
-    ui.label("Reason   {reason}")
+    ui.label("Reason   {unicode.words(reason).join(" ")}")
   } else {
     offers = alternatives.size.with_noun("cheaper offer", "cheaper offers")
     ui.label("Reason   Press r to say why you passed over {offers}.", style: caution)
