@@ -56,6 +56,9 @@ don't rule out a panic. The arithmetic that they're held to is in src/rules.stet
 - **Awards.** An award is whole packs within the stock, and any such award is accepted. Changing an
   award, a quote or a reason touches no other cell, and changing an item or a supplier keeps every
   award. A removal leaves the other offers with their own items and suppliers.
+- **Other changes.** A heading, an item or a supplier's terms are stored as they're given, and leave
+  the others alone, apart from a shared rate. A reason survives a new quote, or a new award that
+  isn't zero. That a form gives what was typed, for the selected cell, is only tested.
 - **Prices.** An award costs the packs that it has now, each at the lowest price that this many
   packs earn, converted to the nearest cent. Suppliers who share a currency share its rate.
 - **The full cost** is the sum of the orders. An order is its goods plus one delivery charge, or
@@ -75,7 +78,7 @@ don't rule out a panic. The arithmetic that they're held to is in src/rules.stet
 - **Saving.** A change that's made through `App`'s methods, as all are, stays due to be saved until
   a save of it succeeds. The step that saves leaves nothing unsaved without recording a problem.
   That this step comes before the change is shown, that the problem is shown, the later tries and
-  the last save on quitting are only tested.
+  the last save on quitting are only tested. A file that can't be read isn't taken for a missing one.
 
 ## What's only tested or checked
 - The export's tables and the grid are read back cell by cell, and compared with a plain model on

@@ -107,6 +107,10 @@ pub fn Comparison.rate_for(self, currency: Str) -> Rate? {
 
 // Every rate is into the comparison's currency, so that's fixed once there's a supplier.
 pub fn Comparison.set_heading(edit self, take heading: Heading) {
+  claim fails == ((old heading).currency != (old @heading).currency and not @suppliers.is_empty())
+  claim @heading == if succeeds { old heading } else { old @heading }
+  claim @items == old @items and @suppliers == old @suppliers
+
   if heading.currency != @heading.currency and not @suppliers.is_empty() { fail CurrencyInUse {} }
 
   @heading = heading
@@ -143,6 +147,7 @@ pub fn Comparison.check_names(self) {
 pub fn Comparison.put_item(edit self, at: Size, take item: Item) {
   require at <= @items.size
   claim if succeeds { @items[at] == old item }
+  claim every other, was in old @items { other == at or @items[other] == was }
   claim every cell: Cell { rules.offer_in(self, cell) == rules.offer_in(old self, cell) }
 
   check_name(item.name, @items.map(other => other.name), at)
@@ -172,6 +177,13 @@ pub fn Comparison.put_supplier(edit self, at: Size, terms: Terms) {
   require at <= @suppliers.size
   require terms.currency != @heading.currency or terms.rate == money.par
   claim if succeeds { @suppliers[at].terms == terms }
+  claim if succeeds {
+    every other, was in old @suppliers {
+      rate = if was.terms.currency == terms.currency { terms.rate } else { was.terms.rate }
+      other == at or @suppliers[other].terms == Terms { ..was.terms, rate }
+    }
+  }
+
   claim every cell: Cell {
     if fails or (old @suppliers).get(at)?.terms.name == terms.name {
       rules.offer_in(self, cell) == rules.offer_in(old self, cell)
@@ -221,6 +233,7 @@ pub fn Comparison.put_quote(edit self, cell: Cell, take quote: Quote) {
     rules.offer_in(self, cell) == rules.offer_in(old self, cell)
   }
 
+  claim rules.offer_in(self, cell)?.reason == rules.offer_in(old self, cell)?.reason
   claim rules.differs_only_in(cell, old self, self)
 
   edit place = @suppliers[cell.supplier].offers[cell.item]
@@ -242,6 +255,7 @@ pub fn Comparison.award(edit self, cell: Cell, packs: Packs) {
     rules.offer_in(self, cell) == was
   }
 
+  claim rules.offer_in(self, cell)?.reason == if packs == 0 { none } else { was?.reason }
   claim rules.differs_only_in(cell, old self, self)
 
   edit offer = @suppliers[cell.supplier].offers[cell.item] else fail NoQuote {}

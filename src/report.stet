@@ -216,5 +216,10 @@ fn reason_row(review: Review, cell: Cell) -> Html {
 }
 
 fn reason_line(chosen: Str, reason: Str) -> Html {
+  claim shows(result, escaped(reason))
+
   "<p><b>Reason for choosing {chosen}:</b> {reason}</p>"
 }
+
+// Only for the claim above, which can't write out an Html itself.
+fn escaped(text: Str) -> Html { "{text}" }

@@ -23,6 +23,9 @@ pub fn claim_folder(folder: Path) -> io.Lock {
 
 // Returns none if nothing has been saved yet.
 pub fn load(folder: Path) -> Comparison? {
+  // A file that can't be read is never taken for a missing one, which would be saved over.
+  claim if succeeds and result is none { io.read failed io.Error { reason: :missing, .. } }
+
   claim if succeeds and result is some(loaded) { rules.has_distinct_names(loaded) }
 
   bytes = io.read("{folder}/bids.json") catch e {
