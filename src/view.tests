@@ -1,7 +1,7 @@
 // A Session runs the view with no terminal.
 import ./comparison
 import ./model { amount }
-import ./samples { cell, coast, delta, flood, tarpaulins }
+import ./samples { cell, coast, delta, flood, in_dollars, soap, tarpaulins }
 import ./worlds { World }
 
 const up = "\x1b[A"
@@ -93,6 +93,23 @@ test "a form that's canceled changes nothing" {
   expect desk.app.dialog is none and desk.app.bids() == flood()
 }
 
+test "I and S change the selected item and supplier, and no other" {
+  var expected = flood()
+  expected.put_item(soap, comparison.Item { name: "Soap", unit: "bars", need: 50 })
+  expected.put_supplier(delta, in_dollars("Delta", 150, 2))
+
+  var desk = desk_with(App(flood()))
+  _ = desk.press("{down}{right}I\r\r\x1550\rS\r\r\r\r\x152\r")
+  expect desk.app.bids() == expected
+}
+
+test "the title and the currency can be chosen at the start" {
+  var desk = desk_with(App.first_run())
+  _ = desk.press("\x15Cyclone\r\x15kes\r\r")
+  expect desk.app.bids().heading
+    == comparison.Heading { title: "Cyclone", currency: "KES", deadline: 7 }
+}
+
 test "a later arrival day takes an award out of the need" {
   expect screen_after("60\rS\r\r\r\r\x7f6\r").contains("short 1,000 of 1,000")
 }
@@ -119,6 +136,13 @@ test "passing over a cheaper offer asks for a reason" {
   explained = desk.press("Coast's sample tore.\r")
   expect explained.contains("Reason   Coast's sample tore.") and not explained.contains("1 reason")
   expect desk.press("{down}r").contains("No reason is needed.")
+}
+
+test "a reason that has to be confirmed again needn't be typed again" {
+  var desk = desk_with(App(flood()))
+  expect desk.press("{right}200\rrStronger\rt\r\r\x156\r").contains("1 reason needed")
+  expect desk.press("r\r").contains("Reason   Stronger")
+    and desk.app.review.unexplained().is_empty()
 }
 
 test "a reason of several lines is shown on one, and kept as it was written" {
