@@ -3,7 +3,13 @@
 ## Open questions
 - **May rounding hide a cent for each award, or only a cent or two in all?** Here it's at most a cent
   for each award in a move, so a move of many awards could be understated by more than two. That
-  takes pack prices that don't come to whole cents at either supplier.
+  takes pack prices that don't come to whole cents at either supplier. Say that two suppliers both
+  ask 1,020 KES a pack for three items, at 129.5 KES = 1 USD, and one is awarded 20 packs of each.
+  Nothing is marked, though moving half of each award would round to 0.03 USD less. The alternative
+  is to try every count of packs, which would be slower and need a limit on stocks.
+- **Should a saving that's only rounding need a reason at all?** Here it does, when it's found. If
+  both ask 1,030 KES for one item, an award of 10 packs is marked, since moving one saves 0.01 USD.
+  The alternative is to ask only where the cost before rounding is lower too.
 
 ## Rules that must always hold
 1. I can only award whole packs, and never more than the supplier has in stock.
@@ -21,9 +27,8 @@
 - A discount covers every pack of that item from that supplier, and doesn't stack.
 - Each award and each delivery charge is converted and rounded by itself, to two places with halves
   going up, so the figures that are shown add up to the full cost.
-- A rival has to replace an award's units, apart from spare ones in its last pack. It may take just
-  part of an award, or several of one supplier's awards together. The awards that are marked are
-  those in its best move. Between equal moves, either may be shown.
+- A rival may take just part of an award, or several of one supplier's awards together. The awards
+  that are marked are those in its best move. Between equal moves, either may be shown.
 - A reason answers the rivals that were cheaper when it was written. If another becomes cheaper, or
   one is renamed or entered anew, it has to be confirmed again, even under a name that it answered
   before. Clearing the award drops it, and it's left out of the export while nothing is cheaper.

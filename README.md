@@ -46,6 +46,10 @@ whole packs from one supplier to that one rival lowers the full cost without add
 That includes mixing pack sizes to waste fewer units. The saving that's shown is the greatest that
 the rival offers. **A saving that takes three suppliers needs no reason.**
 
+The rival has to replace the units that are moved, even late ones, apart from spare ones in the
+award's last pack. A surplus of a whole pack or more counts as ordered on purpose, so all of it has
+to be replaced, and a saving that depends on ordering less of it needs no reason.
+
 The search is exact for every award and stock that can be entered, up to 99,999,999 packs, except
 that it may miss a cent on each award that comes only from rounding.
 
@@ -69,7 +73,8 @@ don't rule out a panic. The arithmetic that they're held to is in src/rules.stet
 - **Moves.** Every move that's found is to a rival who's in time, and can be entered. Making it
   lowers the full cost by exactly what it says, with all of its awards and both delivery charges,
   and adds to no shortfall. The marked awards are just those in these moves. That no cheaper offer
-  is missed, that no move saves more, and how marks and moves are shown, are only tested.
+  is missed, that no move saves more, which spare units are replaced, and how marks and moves are
+  shown, are only tested.
 - **Reasons.** The export is refused just when a marked award lacks a reason that answers all of its
   rivals. Adding or renaming a supplier never makes an old reason answer them. The page has every
   offer's row, and a marked award's row is followed by the reason that was written for it. What
