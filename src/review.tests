@@ -3,7 +3,8 @@ import ./money { Rate }
 import ./quote { Discount, Quote }
 import ./report
 import ./samples {
-  cell, coast, delta, euro, flood, in_dollars, large_packs_against, packs_of, soap, tarpaulins,
+  cell, coast, delta, equal_quotes, euro, flood, in_dollars, in_shillings, large_packs_against,
+  packs_of, soap, tarpaulins,
 }
 import ./supplier { Terms }
 
@@ -141,4 +142,70 @@ test "the greatest saving is found in the largest stock" {
   bids = large_packs_against(packs_of(1, 11.99, quote.max_packs), need: 999_999_950)
   expect passed_over(bids)
     == ["Coast saves 999,999.50 USD: add 99,999,950 packs there and keep 18,000,000 here."]
+}
+
+test "a rival who asks the same, or slightly more, isn't cheaper" {
+  var bids = equal_quotes()
+  bids.put_quote(cell(tarpaulins, coast), packs_of(5, each(money.Price(1030), 1030.10), 20))
+  expect bids.full_cost() == 79_54 and Review(bids).unexplained().is_empty()
+  expect report.page(Review(bids), Moment.epoch()) succeeds
+}
+
+test "an award that's split between equal quotes needs no reason" {
+  var bids = equal_quotes()
+  bids.put_item(tarpaulins, Item { name: "Tarpaulins", unit: "sheets", need: 380 })
+  for (at, name, packs, stock) in [(delta, "Delta", 53, 56), (coast, "Coast", 23, 24)] {
+    bids.put_supplier(at, in_shillings(name, 5000))
+    bids.put_quote(cell(tarpaulins, at), packs_of(5, 2450, stock))
+    bids.award(cell(tarpaulins, at), packs)
+  }
+
+  expect bids.full_cost() == 1_515_06 and Review(bids).unexplained().is_empty()
+}
+
+test "a real saving of one cent needs its reason" {
+  var bids = equal_quotes()
+  for (at, name, quote) in [
+    (delta, "Delta", packs_of(5, 10, 20)),
+    (coast, "Coast", packs_of(5, 9.99, 1)),
+  ] {
+    bids.put_supplier(at, in_dollars(name, 0, 3))
+    bids.put_quote(cell(tarpaulins, at), quote)
+  }
+
+  expect bids.full_cost() == 100_00
+  expect passed_over(bids) == ["Coast saves 0.01 USD: add 1 pack there and keep 9 here."]
+}
+
+test "a real saving of less than a cent needs its reason, if it lowers the cost that's shown" {
+  var bids = equal_quotes()
+  bids.put_quote(cell(tarpaulins, coast), packs_of(5, 1029.999, 20))
+  expect passed_over(bids) == ["Coast saves 0.01 USD: add 1 pack there and keep 9 here."]
+}
+
+test "an award at an equal price is marked where moving it saves a delivery charge" {
+  var bids = equal_quotes()
+  bids.put_supplier(delta, in_shillings("Delta", 1295))
+  expect bids.full_cost() == 89_54
+  expect passed_over(bids) == ["Coast saves 10.00 USD: add 10 packs there and keep none here."]
+}
+
+test "an award at an equal price isn't marked along with another for the sake of a cent" {
+  var bids = equal_quotes()
+  bids.put_item(soap, Item { name: "Soap", unit: "bars", need: 240 })
+  bids.put_quote(cell(soap, delta), packs_of(24, 1295, 20))
+  bids.put_quote(cell(soap, coast), packs_of(24, 1165.50, 20))
+  bids.award(cell(soap, delta), 10)
+  expect bids.full_cost() == 179_54 and Review(bids).unexplained() == [cell(soap, delta)]
+  expect passed_over(bids, cell(soap, delta))
+    == ["Coast saves 10.00 USD: add 10 packs there and keep none here."]
+}
+
+test "a reason that was written over rounding is kept, but left out while nothing is cheaper" {
+  var bids = equal_quotes()
+  bids.give_reason(dear_award, offer.Reason { text: "Same price", rivals: ["Coast"] })
+  expect not report.page(Review(bids), Moment.epoch()).text().contains("Same price")
+
+  bids.put_quote(cell(tarpaulins, coast), packs_of(5, 1000, 20))
+  expect report.page(Review(bids), Moment.epoch()).text().contains("Same price")
 }

@@ -63,3 +63,21 @@ pub fn large_packs_against(coast_quote: Quote, need: Units = 1000) -> Comparison
   bids.award(cell(tarpaulins, delta), packs)
   bids
 }
+
+pub fn in_shillings(name: Str, delivery: Price = 0) -> Terms {
+  Terms { ..in_dollars(name, delivery, 3), currency: "KES", rate: Rate { foreign: 129.5, home: 1 } }
+}
+
+// Coast and Delta both ask 1,030 KES a pack, which isn't a whole number of cents, and deliver free.
+// Delta is awarded the whole need.
+pub fn equal_quotes() -> Comparison {
+  var bids = Comparison(Heading { title: "Flood relief", currency: "USD", deadline: 5 })
+  bids.put_item(tarpaulins, Item { name: "Tarpaulins", unit: "sheets", need: 50 })
+  for at, name in ["Coast", "Delta"] {
+    bids.put_supplier(at, in_shillings(name))
+    bids.put_quote(cell(tarpaulins, at), packs_of(5, 1030, 20))
+  }
+
+  bids.award(cell(tarpaulins, delta), 10)
+  bids
+}
