@@ -57,9 +57,12 @@ pub spec fn all_goods(from: Supplier) -> Int {
 
 pub spec fn delivery_charge(terms: Terms) -> Int { cents(terms.rate, exact(terms.delivery)) }
 
+pub spec fn is_used(from: Supplier) -> Bool {
+  any place in from.offers { place is some(offer) and offer.awarded > 0 }
+}
+
 pub spec fn delivery_paid(from: Supplier) -> Int {
-  is_used = any place in from.offers { place is some(offer) and offer.awarded > 0 }
-  if is_used { delivery_charge(from.terms) } else { 0 }
+  if is_used(from) { delivery_charge(from.terms) } else { 0 }
 }
 
 pub spec fn order_total(from: Supplier) -> Int {
@@ -69,6 +72,23 @@ pub spec fn order_total(from: Supplier) -> Int {
 }
 
 pub spec fn full_cost(bids: Comparison) -> Int { bids.suppliers.sum(from => order_total(from)) }
+
+// What an award costs in ten-millionths of its supplier's currency.
+pub spec fn exact_award(place: Offer?) -> Int {
+  if place is some(offer) { offer.awarded * pack_price(offer.quote, offer.awarded) } else { 0 }
+}
+
+pub spec fn exact_order(from: Supplier) -> Int {
+  delivery = if is_used(from) { exact(from.terms.delivery) } else { 0 }
+  from.offers.sum(place => exact_award(place)) + delivery
+}
+
+// What two orders cost together, with nothing rounded. It's multiplied by both rates' foreign
+// sides, so that there's no division, and so it only compares with a cost at the same two rates.
+pub spec fn exact_cost(one: Supplier, other: Supplier) -> Int {
+  exact_order(one) * (one.terms.rate.home.units * other.terms.rate.foreign.units)
+    + exact_order(other) * (other.terms.rate.home.units * one.terms.rate.foreign.units)
+}
 
 pub spec fn offer_for(from: Supplier, item: Int) -> Offer? {
   if 0 <= item < from.offers.size { from.offers[item] } else { none }

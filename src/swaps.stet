@@ -82,9 +82,37 @@ pub spec fn is_true(swap: Swap, bids: Comparison) -> Bool {
   }
 }
 
+// What the two orders that a swap changes cost in this comparison, before any rounding.
+spec fn exact_cost(swap: Swap, bids: Comparison) -> Int {
+  from = bids.suppliers.get(swap.chosen) else return 0
+  to = bids.suppliers.get(swap.rival) else return 0
+  rules.exact_cost(from, to)
+}
+
+// Before any rounding, making the swap lowers the cost, and by more than if any one of its awards
+// were left where it is.
+pub spec fn is_real(swap: Swap, bids: Comparison) -> Bool {
+  opaque
+
+  every after: Comparison {
+    if is_made(swap, bids, after) {
+      exact_cost(swap, after) < exact_cost(swap, bids) and every at in 0..swap.transfers.size {
+        every partly: Comparison {
+          if is_made(Swap { ..swap, transfers: swap.transfers.without(at) }, bids, partly) {
+            exact_cost(swap, after) < exact_cost(swap, partly)
+          }
+        }
+      }
+    }
+  }
+}
+
 // The best swap for each pair of suppliers that has one.
 pub fn find(bids: Comparison) -> List<Swap> {
   claim every swap in result { is_true(swap, bids) }
+
+  // No award is marked over a saving that's only rounding.
+  claim every swap in result { is_real(swap, bids) }
 
   var found = List<Swap>()
   for chosen in 0..bids.suppliers.size {

@@ -1,3 +1,4 @@
+import big { Integer }
 import random
 import ./comparison { Heading, Item }
 import ./offer { Offer }
@@ -93,6 +94,37 @@ fn awarded(bids: Comparison, item: Size, supplier: Size) -> Packs {
   bids.offer(cell(item, supplier))?.awarded else 0
 }
 
+// The full cost with nothing rounded, multiplied by the foreign side of every supplier's rate.
+fn unrounded_cost(bids: Comparison) -> Integer {
+  var total = Integer.from_int(0)
+  for at, from in bids.suppliers {
+    goods =
+      from.offers.sum(place => if place is some(own) { own.quote.price_of(own.awarded) } else { 0 })
+    delivery = if from.award_count() > 0 { money.unrounded(from.terms.delivery) } else { 0 }
+    var cost = Integer.from_i128(goods + delivery).mul_int(from.terms.rate.home.units)
+    for other_at, other in bids.suppliers {
+      if other_at != at { cost = cost.mul_int(other.terms.rate.foreign.units) }
+    }
+
+    total = total.add(cost)
+  }
+
+  total
+}
+
+// Before rounding, `after` costs less than `before`, and less than with any moved award put back.
+fn really_saves(before: Comparison, after: Comparison, chosen: Size, rival: Size) -> Bool {
+  cost = unrounded_cost(after)
+  for item in 0..before.items.size {
+    if awarded(after, item, chosen) == awarded(before, item, chosen) { continue }
+    var partly = copy after
+    for at in [chosen, rival] { partly.award(cell(item, at), awarded(before, item, at)) }
+    if cost.compare(unrounded_cost(partly)) >= 0 { return false }
+  }
+
+  cost.compare(unrounded_cost(before)) < 0
+}
+
 fn expect_true_swaps(bids: Comparison) {
   for swap in find(bids) {
     var after = copy bids
@@ -105,6 +137,7 @@ fn expect_true_swaps(bids: Comparison) {
 
     expect bids.suppliers[swap.rival].terms.arrival_day <= bids.heading.deadline
     expect swap.saving > 0 and bids.full_cost() - after.full_cost() == swap.saving
+    expect really_saves(bids, after, swap.chosen, swap.rival)
     for item in 0..bids.items.size { expect after.shortfall(item) <= bids.shortfall(item) }
   }
 }
@@ -171,31 +204,51 @@ fn units_to_replace(bids: Comparison, item: Size, chosen: Size, own: Offer) -> i
   own.awarded_units() - if 0 < surplus < own.quote.pack_size { surplus } else { 0 }
 }
 
-// The lowest full cost that any move to this rival reaches, by making every move of the items from
-// `item` on, in every combination.
-fn lowest_cost(bids: Comparison, chosen: Size, rival: Size, item: Size = 0) -> Cents {
-  if item == bids.items.size { return bids.full_cost() }
-  var lowest = lowest_cost(bids, chosen, rival, item + 1)
-  own = bids.offer(cell(item, chosen)) else return lowest
-  other = bids.offer(cell(item, rival)) else return lowest
+// The greatest saving that's shown by any move to this rival that really saves, less `allowance`
+// for each award in it. It makes every move of the items from `item` on, in every combination, on
+// top of those in `so_far`.
+fn best_of_every_move(
+  bids: Comparison,
+  so_far: Comparison,
+  pair: (Size, Size),
+  item: Size,
+  allowance: Cents,
+  edit greatest: Cents,
+) {
+  (chosen, rival) = pair
+  if item == bids.items.size {
+    var saving = bids.full_cost() - so_far.full_cost()
+    for each_item in 0..item {
+      if awarded(so_far, each_item, chosen) < awarded(bids, each_item, chosen) {
+        saving -= allowance
+      }
+    }
+
+    if saving > greatest and really_saves(bids, so_far, chosen, rival) { greatest = saving }
+    return
+  }
+
+  best_of_every_move(bids, so_far, pair, item + 1, allowance, edit greatest)
+  own = bids.offer(cell(item, chosen)) else return
+  other = bids.offer(cell(item, rival)) else return
   wanted = units_to_replace(bids, item, chosen, own)
 
-  var after = copy bids
+  var after = copy so_far
   for kept in 0..own.awarded {
     for added in 1..=other.quote.stock - other.awarded {
       if kept * own.quote.pack_size + added * other.quote.pack_size < wanted { continue }
       after.award(cell(item, chosen), kept)
       after.award(cell(item, rival), other.awarded + added)
-      lowest = min(lowest, lowest_cost(after, chosen, rival, item + 1))
+      best_of_every_move(bids, after, pair, item + 1, allowance, edit greatest)
     }
   }
-
-  lowest
 }
 
-fn greatest_saving(bids: Comparison, chosen: Size, rival: Size) -> Cents {
+fn greatest_saving(bids: Comparison, chosen: Size, rival: Size, allowance: Cents = 0) -> Cents {
   if bids.suppliers[rival].terms.arrival_day > bids.heading.deadline { return 0 }
-  bids.full_cost() - lowest_cost(bids, chosen, rival)
+  var greatest: Cents = 0
+  best_of_every_move(bids, bids, (chosen, rival), 0, allowance, edit greatest)
+  greatest
 }
 
 test "a rival's saving is the greatest of every move of every award" (world: World) {
@@ -220,5 +273,16 @@ test "rounding hides no more than a cent of an award's saving" (seed: u64) {
     bids = worlds.close_rivals(edit rng, money.Rate { foreign, home: 1 })
     expect_true_swaps(bids)
     expect 0 <= greatest_saving(bids, 0, 1) - saving_found(bids, 0, 1) <= 1
+  }
+}
+
+test "between prices that all but tie, a saving is real, and at most a cent an award is hidden" (
+  seed: u64,
+) {
+  var rng = random.new(seed)
+  for _ in 0..10 {
+    bids = worlds.near_ties(edit rng)
+    expect_true_swaps(bids)
+    expect saving_found(bids, 0, 1) >= greatest_saving(bids, 0, 1, allowance: 1)
   }
 }

@@ -91,3 +91,47 @@ pub fn close_rivals(edit rng: random.Rng, rate: Rate = money.par) -> Comparison 
   bids.put_item(0, Item { name: "Item", unit: "units", need: max(units + 10 - rng.below(60), 1) })
   bids
 }
+
+const awkward_rates: [Rate] = [
+  Rate { foreign: 129.5, home: 1 },
+  Rate { foreign: 1, home: 1.087 },
+  Rate { foreign: 3_701, home: 1 },
+  Rate { foreign: 9_999_999.999_999, home: 7_000_000.000_001 },
+]
+
+// Two suppliers of up to three items, whose prices are the same or within a cent or so, and seldom
+// a whole number of cents. Their delivery charges are as small, so rounding decides a great deal.
+pub fn near_ties(edit rng: random.Rng) -> Comparison {
+  var bids = Comparison(Heading { title: "Ties", currency: "USD", deadline })
+  first = rng.below(awkward_rates.size)
+  for at, kind in [first, if rng.below(3) == 0 { rng.below(awkward_rates.size) } else { first }] {
+    rate = awkward_rates[kind]
+    bids.put_supplier(at, Terms {
+      name: "Supplier {at}",
+      currency: ["AAA", "BBB", "CCC", "DDD"][kind],
+      rate,
+      delivery: price_at(rate, rng.below(2) * rng.below(30)),
+      arrival_day: deadline,
+    })
+  }
+
+  for item in 0..1 + rng.below(3) {
+    bids.put_item(item, Item { name: "Item {item}", unit: "units", need: 1000 })
+    unit_price = 100 + rng.below([1000, 1_000_000_000][rng.below(2)])
+    for at in 0..2 {
+      (pack_size, stock) = (1 + rng.below(4) / 3, 1 + rng.below(5))
+      thousandths = pack_size * unit_price + rng.below(2) * rng.below(8)
+      pack_price = price_at(bids.suppliers[at].terms.rate, thousandths)
+      bids.put_quote(Cell { item, supplier: at }, Quote { pack_size, pack_price, stock })
+      bids.award(Cell { item, supplier: at }, if at == 0 { stock } else { rng.below(4) / 3 })
+    }
+  }
+
+  bids
+}
+
+// The price in a supplier's currency that's nearest to so many thousandths of a dollar.
+fn price_at(rate: Rate, thousandths: Int) -> money.Price {
+  units = thousandths.mul_div(rate.foreign.units, rate.home.units, :half_up) else panic("it fits")
+  money.Price(money.Thousandths.units(units))
+}
