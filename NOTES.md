@@ -1,15 +1,7 @@
 # Notes
 
 ## Open questions
-- **May rounding hide a cent for each award, or only a cent or two in all?** Here it's at most a cent
-  for each award in a move, so a move of many awards could be understated by more than two. That
-  takes pack prices that don't come to whole cents at either supplier. Say that two suppliers both
-  ask 1,020 KES a pack for three items, at 129.5 KES = 1 USD, and one is awarded 20 packs of each.
-  Nothing is marked, though moving half of each award would round to 0.03 USD less. The alternative
-  is to try every count of packs, which would be slower and need a limit on stocks.
-- **Should a saving that's only rounding need a reason at all?** Here it does, when it's found. If
-  both ask 1,030 KES for one item, an award of 10 packs is marked, since moving one saves 0.01 USD.
-  The alternative is to ask only where the cost before rounding is lower too.
+None.
 
 ## Rules that must always hold
 1. I can only award whole packs, and never more than the supplier has in stock.
@@ -17,9 +9,11 @@
 3. Goods that arrive after the deadline never count as meeting the need.
 4. An award is priced by the packs that it has now. If I split or reduce it, it loses any discount
    that it no longer earns.
-5. Wherever moving packs to one qualifying rival would lower the full cost, the export has my reason.
+5. Wherever moving packs to one qualifying rival would really lower the full cost, the export has my
+   reason. Rounding may hide a cent for each award in a move.
 6. What I've entered is saved, or I'm told that it isn't.
 7. Every move that's shown can be made, saves exactly what it says, and adds to no shortfall.
+8. I'm never asked for a reason over a saving that's only rounding.
 
 ## Other rules
 - Days count from the order. Goods that arrive on the deadline's day are in time. Late goods can be
@@ -29,6 +23,8 @@
   going up, so the figures that are shown add up to the full cost.
 - A rival may take just part of an award, or several of one supplier's awards together. The awards
   that are marked are those in its best move. Between equal moves, either may be shown.
+- An award whose goods save too little to show is marked only if its move needs it: to save a
+  delivery charge, or to cover the rival's before rounding.
 - A reason answers the rivals that were cheaper when it was written. If another becomes cheaper, or
   one is renamed or entered anew, it has to be confirmed again, even under a name that it answered
   before. Clearing the award drops it, and it's left out of the export while nothing is cheaper.

@@ -42,16 +42,20 @@ go, and the export is `flood/comparison.html`, to mail or print. The screen need
 
 ## When a reason is needed
 An offer qualifies if it arrives by the deadline and has stock left. It's cheaper if any move of
-whole packs from one supplier to that one rival lowers the full cost without adding to a shortfall.
-That includes mixing pack sizes to waste fewer units. The saving that's shown is the greatest that
-the rival offers. **A saving that takes three suppliers needs no reason.**
+whole packs from one supplier to that one rival lowers the full cost, both as it's shown and before
+any rounding, without adding to a shortfall. That includes mixing pack sizes to waste fewer units.
+The saving that's shown is the greatest that the rival offers, and is what the full cost on the
+screen would fall by. **A saving that takes three suppliers needs no reason.**
+
+An award belongs in a move only if, before rounding, the move would save less without it. So one at
+an equal price is marked only where moving it saves a delivery charge.
 
 The rival has to replace the units that are moved, even late ones, apart from spare ones in the
 award's last pack. A surplus of a whole pack or more counts as ordered on purpose, so all of it has
 to be replaced, and a saving that depends on ordering less of it needs no reason.
 
 The search is exact for every award and stock that can be entered, up to 99,999,999 packs, except
-that it may miss a cent on each award that comes only from rounding.
+that rounding may hide a cent for each award in a move.
 
 ## What's proved
 The proofs are about the figures that the program works out, and cover the calls that finish. They
@@ -72,9 +76,10 @@ don't rule out a panic. The arithmetic that they're held to is in src/rules.stet
   A shortfall is the need less those in time, or else zero.
 - **Moves.** Every move that's found is to a rival who's in time, and can be entered. Making it
   lowers the full cost by exactly what it says, with all of its awards and both delivery charges,
-  and adds to no shortfall. The marked awards are just those in these moves. That no cheaper offer
-  is missed, that no move saves more, which spare units are replaced, and how marks and moves are
-  shown, are only tested.
+  and adds to no shortfall. It lowers the cost before any rounding too, and by more than it would
+  without any one of its awards. The marked awards are just those in these moves. That no cheaper
+  offer is missed, that no move saves more, which spare units are replaced, and how marks and moves
+  are shown, are only tested.
 - **Reasons.** The export is refused just when a marked award lacks a reason that answers all of its
   rivals. Adding or renaming a supplier never makes an old reason answer them. The page has every
   offer's row, and a marked award's row is followed by the reason that was written for it. What
@@ -88,7 +93,8 @@ don't rule out a panic. The arithmetic that they're held to is in src/rules.stet
 ## What's only tested or checked
 - The export's tables and the grid are read back cell by cell, and compared with a plain model on
   small generated comparisons.
-- The search for cheaper offers is compared with making every possible move in small comparisons.
+- The search for cheaper offers is compared with making every possible move in small comparisons,
+  including ones whose prices all but tie.
 - Reading what's typed, the keys, the forms, the wording, undo and the saved file are tested, as is
   a comparison of 100 items and 30 suppliers with the largest numbers allowed.
 - A saved file is checked when it's opened, and refused if it's damaged or awards more than a stock.

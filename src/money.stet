@@ -25,7 +25,7 @@ pub data Rate { foreign: RateAmount, home: RateAmount }
 
 pub const par = Rate { foreign: 1, home: 1 }
 
-const unrounded_per_cent = 100_000
+pub const unrounded_per_cent = 100_000
 
 fn is_currency_code(text: Str) -> Bool {
   text.size == 3 and text.bytes.all(letter => letter is 'A'..='Z')

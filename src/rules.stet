@@ -73,9 +73,11 @@ pub spec fn order_total(from: Supplier) -> Int {
 
 pub spec fn full_cost(bids: Comparison) -> Int { bids.suppliers.sum(from => order_total(from)) }
 
-// What an award costs in ten-millionths of its supplier's currency.
+// What these packs cost in ten-millionths of their supplier's currency.
+pub spec fn exact_goods(quote: Quote, packs: Int) -> Int { packs * pack_price(quote, packs) }
+
 pub spec fn exact_award(place: Offer?) -> Int {
-  if place is some(offer) { offer.awarded * pack_price(offer.quote, offer.awarded) } else { 0 }
+  if place is some(offer) { exact_goods(offer.quote, offer.awarded) } else { 0 }
 }
 
 pub spec fn exact_order(from: Supplier) -> Int {
@@ -83,11 +85,16 @@ pub spec fn exact_order(from: Supplier) -> Int {
   from.offers.sum(place => exact_award(place)) + delivery
 }
 
-// What two orders cost together, with nothing rounded. It's multiplied by both rates' foreign
-// sides, so that there's no division, and so it only compares with a cost at the same two rates.
+// An amount at `rate`, converted with nothing rounded. It's multiplied by both rates' foreign
+// sides, so that there's no division, and so it only compares with amounts at the same two rates.
+pub spec fn worth(amount: Int, rate: Rate, other: Rate) -> Int {
+  amount * (rate.home.units * other.foreign.units)
+}
+
+// What two orders cost together, before any rounding.
 pub spec fn exact_cost(one: Supplier, other: Supplier) -> Int {
-  exact_order(one) * (one.terms.rate.home.units * other.terms.rate.foreign.units)
-    + exact_order(other) * (other.terms.rate.home.units * one.terms.rate.foreign.units)
+  worth(exact_order(one), one.terms.rate, other.terms.rate)
+    + worth(exact_order(other), other.terms.rate, one.terms.rate)
 }
 
 pub spec fn offer_for(from: Supplier, item: Int) -> Offer? {

@@ -1,11 +1,12 @@
 // Finds the cheaper qualifying offers that were passed over.
 //
 // A rival's offer qualifies if it arrives by the deadline and has stock left. It's cheaper if
-// moving packs to it lowers the full cost, with both suppliers' discounts and delivery charges
-// worked out again, and leaves no more of the need unmet.
+// moving packs to it lowers the full cost, both as it's shown and before any rounding, and leaves
+// no more of the need unmet. Both suppliers' discounts and delivery charges are worked out again.
 part proofs/swaps
 
 import ./comparison { Comparison }
+import ./figure { Figure, Parts }
 import ./mixes { Span }
 import ./money { Cents }
 import ./quote { Packs, Quote }
@@ -14,7 +15,7 @@ import ./supplier { Supplier }
 
 // One item's part in a swap: the chosen supplier keeps `kept` packs, and the rival gets `added`
 // more. `saving` is on the goods alone, and may be negative.
-pub data Transfer { item: Size, kept: Packs, added: Packs, saving: Cents }
+pub data Transfer { item: Size, kept: Packs, added: Packs, saving: Figure }
 
 // A way to lower the full cost by `saving`, by moving packs from one supplier to another.
 pub data Swap { chosen: Size, rival: Size, transfers: List<Transfer>, saving: Cents }
@@ -121,6 +122,7 @@ pub fn find(bids: Comparison) -> List<Swap> {
       if rival == chosen or not supplier.terms.is_on_time(bids.heading.deadline) { continue }
       if best_swap(bids, chosen, rival, awards) is some(swap) {
         proof is_true_if_it_adds_up(swap, bids)
+        proof is_real_if_each_helps(swap, bids)
         found.push(swap)
       }
     }
@@ -153,8 +155,7 @@ fn awards_to(bids: Comparison, chosen: Supplier) -> List<Award> {
   awards
 }
 
-// Awards are moved together, since they'd share the rival's delivery charge. The best swap either
-// moves each item whose goods are cheaper there, or the whole order, to save its delivery as well.
+// Of the moves that are cheaper, the one that shows the greatest saving.
 fn best_swap(bids: Comparison, chosen: Size, rival: Size, awards: [Award]) -> Swap? {
   proved require chosen < bids.suppliers.size and rival < bids.suppliers.size and chosen != rival
   proved require bids.suppliers[rival].terms.arrival_day <= bids.heading.deadline
@@ -164,56 +165,141 @@ fn best_swap(bids: Comparison, chosen: Size, rival: Size, awards: [Award]) -> Sw
       or any award in awards { award.item == item }
   }
 
-  claim if result is some(swap) {
-    can_be_made(swap, bids) and adds_up(bids, swap) and swap.saving > 0
-  }
+  claim if result is some(swap) { is_cheaper(bids, swap) }
 
   (from, to) = (bids.suppliers[chosen], bids.suppliers[rival])
-  var cheaper_goods = List<Transfer>(), whole_order = List<Transfer>()
-  for at, award in awards {
-    invariant are_sound(bids, from, to, cheaper_goods) and are_sound(bids, from, to, whole_order)
-    invariant every move in cheaper_goods { at > 0 and move.item <= awards[at - 1].item }
-    invariant every move in whole_order { at > 0 and move.item <= awards[at - 1].item }
-    invariant whole_order.size <= at
-    invariant if whole_order.size == at {
-      every i in 0..at { clears(whole_order, awards[i].item) }
-    }
+  var best: Swap? = none
+  for moves in candidates(bids, from, to, awards) {
+    invariant if best is some(swap) { is_cheaper(bids, swap) }
 
-    // If the cheaper goods are the whole order, moving that saves at least as much.
-    invariant if every i in 0..at { clears(cheaper_goods, awards[i].item) } {
-      whole_order.size == at
-        and whole_order.sum(move => move.saving) >= cheaper_goods.sum(move => move.saving)
+    is_whole = moves.size == awards.size and moves.all(move => move.kept == 0)
+    proof clears_if_whole(bids, from, to, awards, moves)
+    if real_saving(from, to, moves, is_whole) is some(saving) and saving > (best?.saving else 0) {
+      best = Swap { chosen, rival, transfers: moves, saving }
     }
+  }
+
+  best
+}
+
+// The saving that these moves show. It's none unless they save before rounding, and would save less
+// without any one of them. Leaving one out of a whole order brings its delivery back.
+fn real_saving(from: Supplier, to: Supplier, moves: [Transfer], is_whole: Bool) -> Cents? {
+  proved require every move in moves { fits(from, to, move) and is_priced(from, to, move) }
+  proved require is_whole == clears_order(from, moves)
+  claim (result is not none) == (moves.size > 0 and each_helps(from, to, moves))
+  claim if result is some(saving) { saving == shown_total(from, to, moves) }
+
+  parts = parts_for(from, to)
+  saved_delivery = if is_whole { delivery(from, to) } else { figure.zero }
+  saving = total(moves).plus(saved_delivery).minus(new_delivery(from, to))
+  proof total_is_exact(from, to, moves)
+  prove saved_delivery.exact(parts) == exact_saved_delivery(from, to, moves)
+  prove saving.exact(parts) == exact_total(from, to, moves)
+  if moves.is_empty() or not saving.is_real(parts) { return none }
+  if moves.all(move => move.saving.plus(saved_delivery).is_real(parts)) {
+    saving.shown
+  } else {
+    none
+  }
+}
+
+// Awards are moved together, since they'd share the rival's delivery charge. The best swap either
+// moves each item whose goods are cheaper there, or the whole order, to save its delivery as well.
+// The goods that show the most may not really cover the rival's delivery, so those that save the
+// most before rounding are tried too.
+fn candidates(
+  bids: Comparison,
+  from: Supplier,
+  to: Supplier,
+  awards: [Award],
+) -> List<List<Transfer>> {
+  proved require are_awards(bids, from, awards)
+  claim every moves in result { are_sound(bids, from, to, moves) }
+
+  parts = parts_for(from, to)
+  var best_shown = List<Transfer>(), best_exact = List<Transfer>(), whole_order = List<Transfer>()
+  for at, award in awards {
+    invariant are_sound(bids, from, to, best_shown) and are_before(best_shown, awards, at)
+    invariant are_sound(bids, from, to, best_exact) and are_before(best_exact, awards, at)
+    invariant are_sound(bids, from, to, whole_order) and are_before(whole_order, awards, at)
 
     options = transfers(from, to, award)
     prove every option in options {
       option.item == award.item and is_sound(bids, from, to, option)
     }
 
-    if options.max_by(option => option.saving) is some(best) and best.saving > 0 {
-      cheaper_goods.push(best)
+    real = options.filter(option => option.saving.is_real(parts))
+    if real.max_by(option => option.saving.shown_key()) is some(best) and best.saving.shown > 0 {
+      best_shown.push(best)
     }
 
-    if options.filter(option => option.kept == 0).max_by(option => option.saving) is some(best) {
-      whole_order.push(best)
-    }
+    if real.max_by(option => option.saving.exact_key(parts)) is some(best) { best_exact.push(best) }
+    clearing = options.filter(option => option.kept == 0)
+    if clearing.max_by(option => option.saving.shown_key()) is some(best) { whole_order.push(best) }
   }
 
-  new_delivery = to.terms.delivery_charge() - to.delivery_cost()
-  saving = cheaper_goods.sum(transfer => transfer.saving) - new_delivery
-  if not awards.is_empty() and whole_order.size == awards.size {
-    whole_saving =
-      whole_order.sum(transfer => transfer.saving) + from.delivery_cost() - new_delivery
-    if whole_saving > max(saving, 0) {
-      return Swap { chosen, rival, transfers: whole_order, saving: whole_saving }
-    }
-  }
-
-  if saving > 0 { Swap { chosen, rival, transfers: cheaper_goods, saving } } else { none }
+  [best_shown, without_needless(best_exact, new_delivery(from, to), parts), whole_order]
 }
 
-// The ways worth trying to move an award. They include the cheapest of all, and the cheapest that
-// keeps nothing. Costs are rounded, so one that's left out may beat those by a cent.
+// Leaves out the moves that show no saving, the worst first, while the rest really cover `charge`.
+fn without_needless(moves: [Transfer], charge: Figure, parts: Parts) -> List<Transfer> {
+  claim every move in result { moves.has(move) }
+  claim if are_in_order(moves) { are_in_order(result) }
+
+  var needless = Set<Size>(), saving = total(moves).minus(charge)
+  unseen = moves.filter(move => move.saving.shown <= 0)
+  for move in unseen.sorted_by(move => (move.saving.shown, move.saving.exact_key(parts))) {
+    if saving.minus(move.saving).is_real(parts) {
+      saving = saving.minus(move.saving)
+      needless.add(move.item)
+    }
+  }
+
+  moves.filter(move => not needless.has(move.item))
+}
+
+fn total(moves: [Transfer]) -> Figure {
+  Figure {
+    shown: moves.sum(move => move.saving.shown),
+    rounding: moves.sum(move => move.saving.rounding),
+  }
+}
+
+fn parts_for(one: Supplier, other: Supplier) -> Parts {
+  figure.parts_for(one.terms.rate, other.terms.rate)
+}
+
+// What one item costs from two suppliers together, with so many packs at each of their quotes.
+fn item_cost(
+  from: Supplier,
+  own: Quote,
+  kept: Packs,
+  to: Supplier,
+  other: Quote,
+  packs: Packs,
+) -> Figure {
+  claim result.shown == rules.goods(from.terms, own, kept) + rules.goods(to.terms, other, packs)
+  claim result.exact(parts_for(from, to))
+    == worth(rules.exact_goods(own, kept), from, to)
+      + worth(rules.exact_goods(other, packs), to, from)
+
+  figure.converted(own.price_of(kept), from.terms.rate, to.terms.rate)
+    .plus(figure.converted(other.price_of(packs), to.terms.rate, from.terms.rate))
+}
+
+// A supplier's delivery charge, to go with figures from them or from `other`.
+fn delivery(from: Supplier, other: Supplier) -> Figure {
+  figure.converted(money.unrounded(from.terms.delivery), from.terms.rate, other.terms.rate)
+}
+
+// The rival's delivery charge, unless it's paid already.
+fn new_delivery(from: Supplier, to: Supplier) -> Figure {
+  if to.award_count() == 0 { delivery(to, from) } else { figure.zero }
+}
+
+// The ways worth trying to move an award. They include the cheapest of all before rounding, and the
+// cheapest that keeps nothing. One that's left out may show a cent more.
 fn transfers(from: Supplier, to: Supplier, award: Award) -> List<Transfer> {
   // Each can be made within the rival's stock, replaces the units, and saves what it says.
   claim every option in result {
@@ -224,28 +310,32 @@ fn transfers(from: Supplier, to: Supplier, award: Award) -> List<Transfer> {
       and rival.awarded < rival.awarded + option.added <= rival.quote.stock
       and option.kept * before.quote.pack_size + option.added * rival.quote.pack_size
         >= award.wanted
-      and option.saving
-        == from.terms.award_cost(before)
-          - from.terms.goods_cost(before.quote, option.kept)
-          + to.terms.award_cost(rival)
-          - to.terms.goods_cost(rival.quote, rival.awarded + option.added)
+      and is_priced(from, to, option)
   }
 
   own = from.offers[award.item] else panic("an award has an offer")
   other = to.offers[award.item] else return []
   if other.awarded == other.quote.stock { return [] }
   units = Int(award.wanted + other.awarded_units())
-  cost = from.terms.award_cost(own) + to.terms.award_cost(other)
+  cost = item_cost(from, own.quote, own.awarded, to, other.quote, other.awarded)
   rival_spans = spans_at_one_price(other.quote, other.awarded + 1, other.quote.stock)
 
   var options = List<Transfer>()
   for own_span in spans_at_one_price(own.quote, 0, award.packs - 1) {
     for rival_span in rival_spans {
       for (kept, rival_packs) in mixes.worth_trying(own_span, rival_span, units) {
-        new_cost =
-          from.terms.goods_cost(own.quote, kept) + to.terms.goods_cost(other.quote, rival_packs)
+        new_cost = item_cost(from, own.quote, kept, to, other.quote, rival_packs)
         added = rival_packs - other.awarded
-        options.push(Transfer { item: award.item, kept, added, saving: cost - new_cost })
+        option = Transfer { item: award.item, kept, added, saving: cost.minus(new_cost) }
+        prove option.saving.exact(parts_for(from, to))
+          == cost.exact(parts_for(from, to)) - new_cost.exact(parts_for(from, to))
+        prove own_part(from, option)
+          == rules.exact_goods(own.quote, own.awarded) - rules.exact_goods(own.quote, kept)
+        prove rival_part(to, option)
+          == rules.exact_goods(other.quote, other.awarded)
+            - rules.exact_goods(other.quote, rival_packs)
+        prove is_priced(from, to, option)
+        options.push(option)
       }
     }
   }

@@ -24,12 +24,13 @@ fn award_over(edit bids: Comparison, item: Size, own: Quote, packs: Packs, other
   bids.award(cell(item, 0), packs)
 }
 
+fn exactly(cents: Cents) -> Figure { Figure { shown: cents, rounding: 0 } }
 fn savings(bids: Comparison) -> List<Cents> { find(bids).map(swap => swap.saving) }
 
 test "a cheaper rival with stock for part of an award counts, and a late one doesn't" {
   var bids = flood()
   bids.award(cell(tarpaulins, delta), 200)
-  transfer = Transfer { item: tarpaulins, kept: 80, added: 60, saving: 1_800_00 }
+  transfer = Transfer { item: tarpaulins, kept: 80, added: 60, saving: exactly(1_800_00) }
   expect find(bids)
     == [Swap { chosen: delta, rival: coast, transfers: [transfer], saving: 1_600_00 }]
 
@@ -80,14 +81,16 @@ test "spare units in a last pack needn't be replaced, but a surplus of whole pac
 test "a rival's large pack can replace part of an award" {
   var bids = two_suppliers(0, 0)
   award_over(edit bids, 0, packs_of(1, 1, 100), 100, packs_of(90, 72, 10))
-  expect find(bids)[0].transfers == [Transfer { item: 0, kept: 10, added: 1, saving: 18_00 }]
+  expect find(bids)[0].transfers
+    == [Transfer { item: 0, kept: 10, added: 1, saving: exactly(18_00) }]
 }
 
 test "a move can stop where the chosen supplier's discount would be lost" {
   var bids = two_suppliers(0, 0)
   discounts: List<Discount> = [Discount { from_packs: 80, deal: :percent_off(50) }]
   award_over(edit bids, 0, Quote { ..packs_of(1, 2, 100), discounts }, 100, packs_of(1, 0.9, 40))
-  expect find(bids)[0].transfers == [Transfer { item: 0, kept: 80, added: 20, saving: 2_00 }]
+  expect find(bids)[0].transfers
+    == [Transfer { item: 0, kept: 80, added: 20, saving: exactly(2_00) }]
 }
 
 fn awarded(bids: Comparison, item: Size, supplier: Size) -> Packs {
@@ -285,4 +288,45 @@ test "between prices that all but tie, a saving is real, and at most a cent an a
     expect_true_swaps(bids)
     expect saving_found(bids, 0, 1) >= greatest_saving(bids, 0, 1, allowance: 1)
   }
+}
+
+test "an award that shows no saving is moved only if the others don't really cover the delivery" {
+  (charge, items) = each((money.Price(0), "[0]"), (money.Price(0.004), "[0, 1]"))
+  var bids = two_suppliers(0, charge)
+  bids.put_item(2, Item { name: "Item 2", unit: "units", need: 100 })
+
+  // These save 0.1, 0.9 and 0.1 of a cent, which show as 1, 0 and -1.
+  award_over(edit bids, 0, packs_of(1, 1.005, 1), 1, packs_of(1, 1.004, 1))
+  award_over(edit bids, 1, packs_of(1, 1.004, 1), 1, packs_of(1, 0.995, 1))
+  award_over(edit bids, 2, packs_of(1, 1.006, 2), 2, packs_of(1, 1.005, 1))
+  expect savings(bids) == [1] and "{find(bids)[0].transfers.map(move => move.item)}" == items
+}
+
+test "the largest orders are compared exactly, at the largest and smallest rates" {
+  most: money.RateAmount = 10_000_000
+  (foreign, home) = each(
+    (most, most),
+    (money.RateAmount(0.000_001), most),
+    (most, money.RateAmount(9_999_999.999_999)),
+  )
+  var bids = two_suppliers(0, 0)
+  for at in 0..2 {
+    terms = bids.suppliers[at].terms
+    bids.put_supplier(at, supplier.Terms {
+      ..terms,
+      currency: "XXX",
+      rate: money.Rate { foreign, home },
+    })
+  }
+
+  dearest = packs_of(1, 9_999_999_999.999, quote.max_packs)
+  for item in 0..2 {
+    award_over(edit bids, item, dearest, quote.max_packs, dearest)
+  }
+
+  expect find(bids).is_empty()
+
+  bids.put_quote(cell(1, 1), Quote { ..dearest, pack_price: 9_999_999_999.998 })
+  expect_true_swaps(bids)
+  expect find(bids).map(swap => swap.transfers.map(move => move.item)) == [[1]]
 }

@@ -30,11 +30,43 @@ spec fn is_sound(bids: Comparison, from: Supplier, to: Supplier, transfer: Trans
   units = transfer.kept * own.quote.pack_size + transfer.added * other.quote.pack_size
   fits(from, to, transfer)
     and is_enough(bids, from, transfer.item, units)
-    and transfer.saving
+    and is_priced(from, to, transfer)
+}
+
+// The transfer's saving is right, both as it's shown and before rounding.
+spec fn is_priced(from: Supplier, to: Supplier, transfer: Transfer) -> Bool {
+  own = rules.offer_for(from, transfer.item) else return false
+  other = rules.offer_for(to, transfer.item) else return false
+  transfer.saving.shown
       == rules.goods(from.terms, own.quote, own.awarded)
         - rules.goods(from.terms, own.quote, transfer.kept)
         + rules.goods(to.terms, other.quote, other.awarded)
         - rules.goods(to.terms, other.quote, other.awarded + transfer.added)
+    and transfer.saving.exact(parts_for(from, to)) == exact_saving(from, to, transfer)
+}
+
+// How much less a supplier is paid for an item, in their own currency, if they send these packs.
+spec fn paid_less(from: Supplier, item: Int, packs: Int) -> Int {
+  own = rules.offer_for(from, item) else return 0
+  rules.exact_goods(own.quote, own.awarded) - rules.exact_goods(own.quote, packs)
+}
+
+spec fn own_part(from: Supplier, move: Transfer) -> Int { paid_less(from, move.item, move.kept) }
+
+spec fn rival_part(to: Supplier, move: Transfer) -> Int {
+  paid_less(to, move.item, rules.packs_sent(to, move.item) + move.added)
+}
+
+spec fn worth(amount: Int, from: Supplier, other: Supplier) -> Int {
+  rules.worth(amount, from.terms.rate, other.terms.rate)
+}
+
+spec fn exact_saving(from: Supplier, to: Supplier, move: Transfer) -> Int {
+  worth(own_part(from, move), from, to) + worth(rival_part(to, move), to, from)
+}
+
+spec fn are_before(moves: [Transfer], awards: [Award], at: Int) -> Bool {
+  every move in moves { 0 < at <= awards.size and move.item <= awards[at - 1].item }
 }
 
 spec fn are_sound(bids: Comparison, from: Supplier, to: Supplier, moves: [Transfer]) -> Bool {
@@ -50,13 +82,75 @@ spec fn clears_order(from: Supplier, moves: [Transfer]) -> Bool {
 }
 
 // The saving is that on the goods, plus a delivery that's no longer paid, less one that now is.
+spec fn shown_total(from: Supplier, to: Supplier, moves: [Transfer]) -> Int {
+  saved_delivery = if clears_order(from, moves) { rules.delivery_paid(from) } else { 0 }
+  added_delivery = rules.delivery_charge(to.terms) - rules.delivery_paid(to)
+  moves.sum(each => each.saving.shown) + saved_delivery - added_delivery
+}
+
 spec fn adds_up(bids: Comparison, swap: Swap) -> Bool {
   from = bids.suppliers.get(swap.chosen) else return false
   to = bids.suppliers.get(swap.rival) else return false
-  saved_delivery = if clears_order(from, swap.transfers) { rules.delivery_paid(from) } else { 0 }
-  new_delivery = rules.delivery_charge(to.terms) - rules.delivery_paid(to)
-  are_sound(bids, from, to, swap.transfers)
-    and swap.saving == swap.transfers.sum(each => each.saving) + saved_delivery - new_delivery
+  are_sound(bids, from, to, swap.transfers) and swap.saving == shown_total(from, to, swap.transfers)
+}
+
+spec fn exact_saved_delivery(from: Supplier, to: Supplier, moves: [Transfer]) -> Int {
+  if clears_order(from, moves) { worth(rules.exact(from.terms.delivery), from, to) } else { 0 }
+}
+
+// What the moves save together before rounding, if there are any.
+spec fn exact_total(from: Supplier, to: Supplier, moves: [Transfer]) -> Int {
+  moves.sum(move => exact_saving(from, to, move))
+    + exact_saved_delivery(from, to, moves)
+    - if rules.is_used(to) { 0 } else { worth(rules.exact(to.terms.delivery), to, from) }
+}
+
+// Before rounding, the moves save something, and none costs as much as it helps to save.
+spec fn each_helps(from: Supplier, to: Supplier, moves: [Transfer]) -> Bool {
+  exact_total(from, to, moves) > 0 and every move in moves {
+    exact_saving(from, to, move) + exact_saved_delivery(from, to, moves) > 0
+  }
+}
+
+spec fn is_cheaper(bids: Comparison, swap: Swap) -> Bool {
+  can_be_made(swap, bids)
+    and adds_up(bids, swap)
+    and swap.saving > 0
+    and each_helps(bids.suppliers[swap.chosen], bids.suppliers[swap.rival], swap.transfers)
+}
+
+proof fn clears_if_whole(
+  bids: Comparison,
+  from: Supplier,
+  to: Supplier,
+  awards: [Award],
+  moves: [Transfer],
+) {
+  require are_awards(bids, from, awards), are_sound(bids, from, to, moves)
+  require every item in 0..from.offers.size {
+    rules.packs_sent(from, item) == 0 or any award in awards { award.item == item }
+  }
+
+  claim clears_order(from, moves)
+    == (moves.size == awards.size and every move in moves { move.kept == 0 })
+
+  pigeonhole(moves, move => Int(move.item), awards.map(award => Int(award.item)))
+  if clears_order(from, moves) {
+    pigeonhole(awards, award => Int(award.item), moves.map(move => Int(move.item)))
+  }
+}
+
+proof fn total_is_exact(from: Supplier, to: Supplier, moves: [Transfer]) {
+  spec parts = parts_for(from, to)
+
+  require every move in moves { move.saving.exact(parts) == exact_saving(from, to, move) }
+
+  claim moves.sum(move => move.saving.shown) * parts - moves.sum(move => move.saving.rounding)
+    == moves.sum(move => exact_saving(from, to, move))
+
+  decreases moves.size
+
+  if moves.size > 0 { total_is_exact(from, to, moves[..moves.size - 1]) }
 }
 
 proof fn differ_at_two(xs: [Int], ys: [Int], one: Int, other: Int) {
@@ -65,21 +159,21 @@ proof fn differ_at_two(xs: [Int], ys: [Int], one: Int, other: Int) {
   claim xs.sum() - ys.sum() == xs[one] - ys[one] + xs[other] - ys[other]
 }
 
-proof fn differ_at_items(xs: [Int], ys: [Int], moves: [Transfer]) {
+proof fn differ_at_items(xs: [Int], ys: [Int], moves: [Transfer], change: fn(Transfer) -> Int) {
   require xs.size == ys.size, are_in_order(moves)
   require every move in moves {
-    move.item < xs.size and xs[move.item] - ys[move.item] == move.saving
+    move.item < xs.size and xs[move.item] - ys[move.item] == change(move)
   }
 
   require every at in 0..xs.size {
     xs[at] == ys[at] or any move in moves { move.item == at }
   }
 
-  claim xs.sum() - ys.sum() == moves.sum(move => move.saving)
+  claim xs.sum() - ys.sum() == moves.sum(change)
   decreases moves.size
 
   if moves.last() is some(last) {
-    differ_at_items(xs, ys.with_item_at(last.item, xs[last.item]), moves[..moves.size - 1])
+    differ_at_items(xs, ys.with_item_at(last.item, xs[last.item]), moves[..moves.size - 1], change)
   }
 }
 
@@ -107,21 +201,24 @@ proof fn saves_on_goods(swap: Swap, before: Comparison, after: Comparison) {
       + rules.all_goods(to)
       - rules.all_goods(new_from)
       - rules.all_goods(new_to)
-    == swap.transfers.sum(each => each.saving)
+    == swap.transfers.sum(each => each.saving.shown)
 
   item_costs_add_up(from, to)
   item_costs_add_up(new_from, new_to)
-  differ_at_items(item_costs(from, to), item_costs(new_from, new_to), swap.transfers)
+  differ_at_items(
+    item_costs(from, to),
+    item_costs(new_from, new_to),
+    swap.transfers,
+    each => each.saving.shown,
+  )
 }
 
 proof fn changes_deliveries(swap: Swap, before: Comparison, after: Comparison) {
   require can_be_made(swap, before), is_made(swap, before, after)
 
   spec from = before.suppliers[swap.chosen]
-  claim rules.delivery_paid(after.suppliers[swap.chosen])
-    == if clears_order(from, swap.transfers) { 0 } else { rules.delivery_paid(from) }
-  claim rules.delivery_paid(after.suppliers[swap.rival])
-    == rules.delivery_charge(before.suppliers[swap.rival].terms)
+  claim rules.is_used(from) and rules.is_used(after.suppliers[swap.rival])
+  claim rules.is_used(after.suppliers[swap.chosen]) == not clears_order(from, swap.transfers)
 }
 
 proof fn same_order(was: Supplier, now: Supplier) {
@@ -132,6 +229,7 @@ proof fn same_order(was: Supplier, now: Supplier) {
   }
 
   claim rules.order_total(now) == rules.order_total(was)
+  claim rules.exact_order(now) == rules.exact_order(was)
 }
 
 proof fn saves_what_it_says(swap: Swap, before: Comparison, after: Comparison) {
@@ -210,6 +308,108 @@ proof fn is_true_if_it_adds_up(swap: Swap, bids: Comparison) {
     } by {
       adds_to_no_shortfall(swap, bids, after, item)
     }
+  }
+}
+
+spec fn exact_awards(from: Supplier) -> [Int] { from.offers.map(place => rules.exact_award(place)) }
+
+proof fn worth_adds_up(from: Supplier, to: Supplier, moves: [Transfer]) {
+  claim moves.sum(move => exact_saving(from, to, move))
+    == worth(moves.sum(move => own_part(from, move)), from, to)
+      + worth(moves.sum(move => rival_part(to, move)), to, from)
+  decreases moves.size
+
+  if moves.size > 0 { worth_adds_up(from, to, moves[..moves.size - 1]) }
+}
+
+proof fn changes_own_order(swap: Swap, before: Comparison, after: Comparison, from: Supplier) {
+  require can_be_made(swap, before), is_made(swap, before, after)
+  require from == before.suppliers[swap.chosen]
+
+  spec new_from = after.suppliers[swap.chosen]
+  claim rules.exact_order(from) - rules.exact_order(new_from)
+    == swap.transfers.sum(move => own_part(from, move))
+      + if clears_order(from, swap.transfers) { rules.exact(from.terms.delivery) } else { 0 }
+
+  changes_deliveries(swap, before, after)
+  differ_at_items(
+    exact_awards(from),
+    exact_awards(new_from),
+    swap.transfers,
+    move => own_part(from, move),
+  )
+}
+
+proof fn changes_rival_order(swap: Swap, before: Comparison, after: Comparison, to: Supplier) {
+  require can_be_made(swap, before), is_made(swap, before, after)
+  require to == before.suppliers[swap.rival]
+
+  spec new_to = after.suppliers[swap.rival]
+  claim rules.exact_order(to) - rules.exact_order(new_to)
+    == swap.transfers.sum(move => rival_part(to, move))
+      - if rules.is_used(to) { 0 } else { rules.exact(to.terms.delivery) }
+
+  changes_deliveries(swap, before, after)
+  differ_at_items(
+    exact_awards(to),
+    exact_awards(new_to),
+    swap.transfers,
+    move => rival_part(to, move),
+  )
+}
+
+proof fn saves_exactly(swap: Swap, before: Comparison, after: Comparison) {
+  require can_be_made(swap, before), is_made(swap, before, after)
+
+  spec from = before.suppliers[swap.chosen]
+  spec to = before.suppliers[swap.rival]
+  claim exact_cost(swap, before) - exact_cost(swap, after) == exact_total(from, to, swap.transfers)
+
+  changes_own_order(swap, before, after, from)
+  changes_rival_order(swap, before, after, to)
+  worth_adds_up(from, to, swap.transfers)
+}
+
+proof fn saves_less_without(swap: Swap, at: Int, before: Comparison, partly: Comparison) {
+  spec rest = Swap { ..swap, transfers: swap.transfers.without(at) }
+
+  require is_cheaper(before, swap), 0 <= at < swap.transfers.size
+  require is_made(rest, before, partly)
+
+  spec from = before.suppliers[swap.chosen]
+  spec to = before.suppliers[swap.rival]
+  claim exact_cost(swap, before) - exact_cost(swap, partly) < exact_total(from, to, swap.transfers)
+
+  if swap.transfers.size == 1 {
+    same_order(from, partly.suppliers[swap.chosen])
+    same_order(to, partly.suppliers[swap.rival])
+  } else {
+    saves_exactly(rest, before, partly)
+    sum_without(swap.transfers, at, move => exact_saving(from, to, move))
+    prove not clears(rest.transfers, swap.transfers[at].item)
+    prove not clears_order(from, rest.transfers)
+  }
+}
+
+proof fn is_real_if_each_helps(swap: Swap, bids: Comparison) {
+  require is_cheaper(bids, swap)
+  claim is_real(swap, bids)
+
+  spec saved = exact_total(bids.suppliers[swap.chosen], bids.suppliers[swap.rival], swap.transfers)
+  prove every after: Comparison {
+    if is_made(swap, bids, after) { exact_cost(swap, bids) - exact_cost(swap, after) == saved }
+  } by {
+    saves_exactly(swap, bids, after)
+  }
+
+  prove every at in 0..swap.transfers.size {
+    every partly: Comparison {
+      if is_made(Swap { ..swap, transfers: swap.transfers.without(at) }, bids, partly) {
+        exact_cost(swap, bids) - exact_cost(swap, partly) < saved
+      }
+    }
+  } by {
+    saves_less_without(swap, at, bids, partly)
   }
 }
 
