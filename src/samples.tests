@@ -81,3 +81,18 @@ pub fn equal_quotes() -> Comparison {
   bids.award(cell(tarpaulins, delta), 10)
   bids
 }
+
+// Delta, who comes first, is awarded the whole need at 600.00 a pack. The rivals are R1, R2 and so
+// on, each with `suffix` after that, and they ask 501.00, 502.00 and so on.
+pub fn many_rivals(count: Size, suffix: Str = "") -> Comparison {
+  var bids = Comparison(Heading { title: "Flood relief", currency: "USD", deadline: 5 })
+  bids.put_item(tarpaulins, Item { name: "Tarpaulins", unit: "sheets", need: 1000 })
+  for at in 0..=count {
+    (name, price) = if at == 0 { ("Delta", 600) } else { ("R{at}{suffix}", 500 + at) }
+    bids.put_supplier(at, in_dollars(name, 0, 3))
+    bids.put_quote(cell(tarpaulins, at), packs_of(50, Price(price), 40))
+  }
+
+  bids.award(cell(tarpaulins, 0), 20)
+  bids
+}

@@ -1,13 +1,16 @@
 // A Session runs the view with no terminal.
 import ./comparison
 import ./model { amount }
-import ./samples { cell, coast, delta, flood, in_dollars, soap, tarpaulins }
+import ./report
+import ./samples { cell, coast, delta, flood, in_dollars, many_rivals, soap, tarpaulins }
 import ./worlds { World }
 
 const up = "\x1b[A"
 const down = "\x1b[B"
 const right = "\x1b[C"
 const left = "\x1b[D"
+const page_up = "\x1b[5~"
+const page_down = "\x1b[6~"
 const delete = "\x1b[3~"
 const escape = "\x1b"
 
@@ -291,4 +294,31 @@ test "a lower price for a pack isn't shown as an amount off" {
   screen = screen_after("\r\r\r\r\x1550=11000\r50\r")
   expect screen.contains("12,500.00 KES; 11,000.00 a pack from 50 packs")
   expect screen.contains("50 packs (500 sheets) for 4,400.00 USD, 11,000.00 a pack\n")
+}
+
+// What's inside the open box, without the screen that shows around it.
+fn in_box(screen: Str) -> Text {
+  screen.lines().filter_map(line => line.split_text("│").get(1)).join("\n")
+}
+
+test "with 22 rivals, the reason box shows the greatest saving, the keys and any complaint" {
+  var desk = desk_with(App(many_rivals(22)))
+  opened = in_box(desk.press("r"))
+  for text in ["R1 saves 1,980.00 USD", "22 cheaper rivals", "Page Down", "Reason", "Esc: cancel"] {
+    expect opened.contains(text)
+  }
+
+  expect in_box(desk.press("\r")).contains("This can't be blank")
+  last = in_box(desk.press("Approved{page_down}"))
+  expect last.contains("R22 saves 1,560.00 USD") and last.contains("Approved")
+  expect desk.press("\r").contains("* 12.0000 each")
+
+  page = report.page(desk.app.review, Moment.epoch()).into_text()
+  expect page.contains("Reason for choosing Delta:</b> Approved</p>")
+  for at in 1..=22 { expect page.contains("Passed over: R{at} saves") }
+}
+
+test "the greatest saving is in sight when each of 11 rivals takes two lines" {
+  var desk = desk_with(App(many_rivals(11, " Relief Supplies and Logistics")))
+  expect in_box(desk.press("r")).contains("R1 Relief Supplies and Logistics saves 1,980.00 USD")
 }
