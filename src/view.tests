@@ -1,4 +1,5 @@
 // A Session runs the view with no terminal.
+import random
 import ./comparison
 import ./model { amount }
 import ./report
@@ -321,4 +322,43 @@ test "with 22 rivals, the reason box shows the greatest saving, the keys and any
 test "the greatest saving is in sight when each of 11 rivals takes two lines" {
   var desk = desk_with(App(many_rivals(11, " Relief Supplies and Logistics")))
   expect in_box(desk.press("r")).contains("R1 Relief Supplies and Logistics saves 1,980.00 USD")
+}
+
+// The field and the keys are in sight, and either every rival is, or how to reach the rest.
+fn expect_usable(box: Str, rival_count: Size) {
+  expect box.contains("Reason") and box.contains("Esc: cancel")
+  says_more = box.contains("{rival_count} cheaper rival") and box.contains("Page Down")
+  expect says_more == (box.count(" here.") < rival_count or not box.contains("R1 "))
+}
+
+test "the reason box keeps what matters in sight, and reaches every rival" (seed: u64) {
+  var rng = random.new(seed)
+  (count, suffix) = (1 + rng.below(30), " Ltd".repeat(rng.below(2) * rng.below(30)))
+  size = if rng.below(2) == 0 { (80, 24) } else { (76 + rng.below(30), 18 + rng.below(30)) }
+  var desk = Desk { app: App(many_rivals(count, suffix)), session: ui.Session.new(size) }
+  reason = "Approved" + "\nagain".repeat(rng.below(7))
+  for keys in ["r", "\r", reason] {
+    box = in_box(desk.press(keys))
+    expect_usable(box, count)
+    expect box.contains("R1 ") and box.contains("1,980.00")
+    expect box.contains("This can't be blank") == (keys != "r")
+  }
+
+  var seen = in_box(desk.press("")), last = Text()
+  loop {
+    box = in_box(desk.press(page_down))
+    if box == last { break }
+    expect_usable(box, count)
+    seen.add(box)
+    last = box
+  }
+
+  for at in 1..=count {
+    expect seen.contains("R{at} ") and seen.contains("1,{1000 - 20 * at}.00")
+  }
+
+  expect in_box(desk.press(page_up.repeat(count))).contains("R1 ")
+  _ = desk.press("{page_down}!\r")
+  expect desk.app.review.current_reason(desk.app.cursor) == "{reason}!"
+  expect in_box(desk.press("r")).contains("R1 ")
 }
