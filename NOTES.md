@@ -28,6 +28,8 @@ None.
 - A reason answers the rivals that were cheaper when it was written. If another becomes cheaper, or
   one is renamed or entered anew, it has to be confirmed again, even under a name that it answered
   before. Clearing the award drops it, and it's left out of the export while nothing is cheaper.
+- The reason box opens at the greatest saving. Its field, its keys and any complaint stay in sight
+  while the rivals scroll, and it says how many there are if they don't all fit.
 - A shortfall doesn't stop the export, which shows it. Each export replaces the last.
 - A stock can't be lowered below its award: the award has to be reduced first.
 - Changing a rate changes it for every supplier in that currency. Changing a supplier's currency

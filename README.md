@@ -30,7 +30,7 @@ go, and the export is `flood/comparison.html`, to mail or print. The screen need
 | `i`, `s` | Add an item or a supplier. `I` and `S` change the selected one. |
 | Enter | Add or change the quote in this cell. |
 | Digits | Type the packs to award, and then Enter or an arrow. Delete clears them. |
-| `r` | Write why you passed over a cheaper offer. `!` marks an award that needs this, and `*` one that has it. |
+| `r` | Write why you passed over a cheaper offer. `!` marks an award that needs this, and `*` one that has it. If the rivals don't all fit in the box, Page Down and Page Up show the rest. |
 | `x` | Export, once every reason is written. |
 | `t`, `d`, `u` | Change the title or the deadline, remove something, undo. |
 | `?`, `q` | Help, quit. |
@@ -97,6 +97,7 @@ don't rule out a panic. The arithmetic that they're held to is in src/rules.stet
   including ones whose prices all but tie.
 - Reading what's typed, the keys, the forms, the wording, undo and the saved file are tested, as is
   a comparison of 100 items and 30 suppliers with the largest numbers allowed.
+- What the reason box keeps in sight is tested with up to 30 rivals, on screens of 76 by 18 and up.
 - A saved file is checked when it's opened, and refused if it's damaged or awards more than a stock.
 
 NOTES.md has the open questions, and the smaller rules.

@@ -1,5 +1,6 @@
 // The boxes that open over the grid.
 import extra/term_ui as ui
+import extra/tui
 import ./app { App }
 import ./form { Form, Problem }
 import ./grid { bad, caution, faint, strong }
@@ -7,6 +8,7 @@ import ./grid { bad, caution, faint, strong }
 const dialog_width = 76
 const label_width = 17
 const reason_rows = 5
+const scroll_bar_width = 2
 
 const keys: [(Str, Str)] = [
   ("Arrows", "move around the grid"),
@@ -51,13 +53,33 @@ fn form_dialog(edit app: App) {
   })
 }
 
-// A reason answers all of these, so they're all shown.
+// A reason answers all of these, so they're all listed. They scroll in the room that the rest of
+// the box leaves, starting from the greatest saving.
 fn rivals(app: App) {
-  for alternative in app.review.alternatives(app.cursor) {
-    ui.text(alternative.describe(app.bids().heading.currency), style: caution)
-  }
+  alternatives = app.review.alternatives(app.cursor)
+  var do_all_fit = true
+  ui.with_size(height: :fit, (columns, rows) => {
+    // They're wrapped here, since a list doesn't tell whether its last item is cut short.
+    width = max(columns - scroll_bar_width, 1)
+    lines =
+      alternatives.flat_map(each => wrapped(each.describe(app.bids().heading.currency), width))
+    do_all_fit = lines.size <= rows
+    ui.scroll_list("rivals", lines.size, takes_focus: false, height: :fit, at => {
+      ui.label(lines[at], style: caution)
+    })
+  })
 
-  ui.separator()
+  // Either takes one row, so which is shown doesn't change what fits.
+  if do_all_fit {
+    ui.separator()
+  } else {
+    count = alternatives.size.with_noun("cheaper rival", "cheaper rivals")
+    ui.label("{count}. Page Down and Page Up show the rest.", style: strong)
+  }
+}
+
+fn wrapped(text: Str, width: Size) -> List<Text> {
+  tui.wrap([tui.Run { text }], width).map(row => Text(row.map(run => run.text).join("").trim_end()))
 }
 
 // Returns true when Enter is pressed in the last field.

@@ -324,9 +324,14 @@ test "the greatest saving is in sight when each of 11 rivals takes two lines" {
   expect in_box(desk.press("r")).contains("R1 Relief Supplies and Logistics saves 1,980.00 USD")
 }
 
+test "the box counts its rivals when they only fail to fit beside the scroll bar" {
+  var desk = desk_with(App(many_rivals(each(8..=17), " Ltd Ltd")))
+  expect_usable(in_box(desk.press("r")), desk.app.bids().suppliers.size - 1)
+}
+
 // The field and the keys are in sight, and either every rival is, or how to reach the rest.
 fn expect_usable(box: Str, rival_count: Size) {
-  expect box.contains("Reason") and box.contains("Esc: cancel")
+  expect box.contains("Reason") and box.contains("Esc: cancel") and not box.contains("…")
   says_more = box.contains("{rival_count} cheaper rival") and box.contains("Page Down")
   expect says_more == (box.count(" here.") < rival_count or not box.contains("R1 "))
 }
@@ -358,7 +363,12 @@ test "the reason box keeps what matters in sight, and reaches every rival" (seed
   }
 
   expect in_box(desk.press(page_up.repeat(count))).contains("R1 ")
-  _ = desk.press("{page_down}!\r")
+
+  // The box starts from the top again, even if it's closed and opened between two frames.
+  reopened = in_box(desk.press("{page_down}!\rr"))
   expect desk.app.review.current_reason(desk.app.cursor) == "{reason}!"
-  expect in_box(desk.press("r")).contains("R1 ")
+  expect reopened.contains("R1 ")
+
+  // The rivals get their room back as the reason is deleted.
+  for _ in 0..=reason.size { expect_usable(in_box(desk.press("\x7f")), count) }
 }
