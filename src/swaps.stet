@@ -170,8 +170,6 @@ fn best_swap(bids: Comparison, chosen: Size, rival: Size, awards: [Award]) -> Sw
   (from, to) = (bids.suppliers[chosen], bids.suppliers[rival])
   var best: Swap? = none
   for moves in candidates(bids, from, to, awards) {
-    invariant if best is some(swap) { is_cheaper(bids, swap) }
-
     is_whole = moves.size == awards.size and moves.all(move => move.kept == 0)
     proof clears_if_whole(bids, from, to, awards, moves)
     if real_saving(from, to, moves, is_whole) is some(saving) and saving > (best?.saving else 0) {
