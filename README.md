@@ -47,8 +47,8 @@ any rounding, without adding to a shortfall. That includes mixing pack sizes to 
 The saving that's shown is the greatest that the rival offers, and is what the full cost on the
 screen would fall by. **A saving that takes three suppliers needs no reason.**
 
-An award belongs in a move only if, before rounding, the move would save less without it. So one at
-an equal price is marked only where moving it saves a delivery charge.
+An award belongs in a move only if, before rounding, the move would save less without it. So one whose
+goods would cost just the same there is marked only where moving it saves a delivery charge.
 
 The rival has to replace the units that are moved, even late ones, apart from spare ones in the
 award's last pack. A surplus of a whole pack or more counts as ordered on purpose, so all of it has
