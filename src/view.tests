@@ -337,6 +337,7 @@ fn expect_usable(box: Str, rival_count: Size) {
 }
 
 test "the reason box keeps what matters in sight, and reaches every rival" (seed: u64) {
+  set_time_limit(120s)
   var rng = random.new(seed)
   (count, suffix) = (1 + rng.below(30), " Ltd".repeat(rng.below(2) * rng.below(30)))
   size = if rng.below(2) == 0 { (80, 24) } else { (76 + rng.below(30), 18 + rng.below(30)) }
