@@ -14,6 +14,11 @@ None.
 6. What I've entered is saved, or I'm told that it isn't.
 7. Every move that's shown can be made, saves exactly what it says, and adds to no shortfall.
 8. I'm never asked for a reason over a saving that's only rounding.
+9. A proposal never changes a locked award, and leaves nothing short that unlocked stock could
+   supply in time.
+10. Taking a proposal gives exactly the awards, full cost and shortfalls that it showed.
+11. No split is called the cheapest if another that follows the proposal's rules costs less.
+    Rounding may hide a cent for each award in either split.
 
 ## Other rules
 - Days count from the order. Goods that arrive on the deadline's day are in time. Late goods can be
@@ -30,6 +35,16 @@ None.
   before. Clearing the award drops it, and it's left out of the export while nothing is cheaper.
 - The reason box opens at the greatest saving. Its field, its keys and any complaint stay in sight
   while the rivals scroll, and it says how many there are if they don't all fit.
+- A lock stays when I type an award, clear it or change its quote, and goes when the quote is
+  removed. It excuses no reason, a locked offer is still a rival, and the export doesn't show it.
+- A proposal gives a late supplier nothing that isn't locked, and has no unlocked pack that could be
+  dropped without raising the full cost, as it's shown, or adding to a shortfall.
+- My awards are kept if they follow the proposal's rules and cost no more. That's said on the bottom
+  line, or in a box if there are shortfalls to list.
+- Taking a proposal is one change, and treats reasons as if I'd typed those awards. With nothing
+  locked, taking the cheapest split leaves no award marked.
+- The proposal's box lists the shortfalls and then the changes. The costs, the number of short items
+  and the keys stay in sight while those scroll.
 - A shortfall doesn't stop the export, which shows it. Each export replaces the last.
 - A stock can't be lowered below its award: the award has to be reduced first.
 - Changing a rate changes it for every supplier in that currency. Changing a supplier's currency
