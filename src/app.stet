@@ -115,6 +115,14 @@ pub fn App.award(edit self, packs: quote.Packs) {
   @change(bids)
 }
 
+pub fn App.toggle_lock(edit self) {
+  no_quote = "There's no quote here to lock."
+  cell = @selected() else return @warn(no_quote)
+  var bids = copy @bids()
+  bids.toggle_lock(cell) catch _ { return @warn(no_quote) }
+  @change(bids)
+}
+
 pub fn App.open(edit self, take opened: Form) { @dialog = :form(opened, none) }
 
 // Makes the open form's change and closes it, or else returns the field that needs correcting.

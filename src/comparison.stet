@@ -50,6 +50,13 @@ pub type Comparison {
     }
   }
 
+  // A lock stays until it's undone or its quote is removed, and nothing else makes one.
+  claim every method except [toggle_lock, remove_quote, remove_item, remove_supplier] {
+    every cell: Cell {
+      rules.is_locked(self, cell) == rules.is_locked(old self, cell)
+    }
+  }
+
 pub Comparison is Json { is_saved = true }
 
 pub data NameTaken { name: Text }
@@ -260,6 +267,22 @@ pub fn Comparison.award(edit self, cell: Cell, packs: Packs) {
 
   edit offer = @suppliers[cell.supplier].offers[cell.item] else fail NoQuote {}
   offer.award(packs)
+}
+
+pub fn Comparison.toggle_lock(edit self, cell: Cell) {
+  spec was = rules.offer_in(old self, cell)
+  claim fails == (was is none)
+  claim if succeeds {
+    rules.is_locked(self, cell) != rules.is_locked(old self, cell)
+  }
+
+  claim rules.offer_in(self, cell)?.quote == was?.quote
+    and rules.offer_in(self, cell)?.awarded == was?.awarded
+    and rules.offer_in(self, cell)?.reason == was?.reason
+  claim rules.differs_only_in(cell, old self, self)
+
+  edit offer = @suppliers[cell.supplier].offers[cell.item] else fail NoQuote {}
+  offer.is_locked = not offer.is_locked
 }
 
 pub fn Comparison.give_reason(edit self, cell: Cell, take reason: Reason) {

@@ -21,9 +21,17 @@ pub fn show(review: Review, cell: Cell) {
     ui.label("Alone    {goods} would cost {cents_text(alone.cost)} {currency} delivered")
   }
 
-  if offer.awarded == 0 { return }
+  if offer.awarded == 0 {
+    if offer.is_locked {
+      ui.label("Locked   at no packs, so it's kept out of proposals")
+    }
+
+    return
+  }
+
   goods = wording.packs_and_units(offer.quote, offer.awarded, item)
-  award = "Award    {goods} for {cents_text(terms.award_cost(offer))} {currency}{wording.deal_earned(offer)}"
+  caption = if offer.is_locked { "Locked" } else { "Award " }
+  award = "{caption}   {goods} for {cents_text(terms.award_cost(offer))} {currency}{wording.deal_earned(offer)}"
   if terms.is_on_time(bids.heading.deadline) {
     ui.label(award)
   } else {

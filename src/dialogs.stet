@@ -17,6 +17,7 @@ const keys: [(Str, Str)] = [
   ("Enter", "add or change the quote in this cell"),
   ("i, I", "add an item, or change this one"),
   ("s, S", "add a supplier, or change this one's terms and rate"),
+  ("l", "lock or unlock this award, so that proposals leave it alone"),
   ("r", "write the reason for passing over a cheaper offer"),
   ("t", "change the title or the deadline"),
   ("x", "export the comparison, once every reason is written"),
@@ -28,6 +29,7 @@ const keys: [(Str, Str)] = [
 const legend: [(Str, Str)] = [
   ("each", "a unit's delivered cost, if that offer alone were ordered"),
   ("(9.00)", "a delivery charge that isn't being paid"),
+  ("[ ]", "a locked award"),
   ("! or *", "a cheaper offer was passed over: ! still needs its reason"),
 ]
 

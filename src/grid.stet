@@ -64,11 +64,18 @@ pub fn draw(edit frame: Frame, app: App) {
 }
 
 // Writes one line of a column, against its right edge. Whatever is cut ends in an ellipsis, so it
-// can't be taken for a smaller number.
-fn put_in_column(edit frame: Frame, left: Int, row: Int, text: Str, style: Style) {
+// can't be taken for a smaller number. A lock's brackets go in the margins, so they cut nothing.
+fn put_in_column(
+  edit frame: Frame,
+  left: Int,
+  row: Int,
+  text: Str,
+  style: Style,
+  is_locked: Bool = false,
+) {
   shown = tui.truncate(text, column_width - 2)
-  padding = " ".repeat(column_width - 1 - tui.display_width(shown))
-  frame.put(left, row, "{padding}{shown} ", style)
+  padding = " ".repeat(column_width - 2 - tui.display_width(shown))
+  frame.put(left, row, if is_locked { "{padding}[{shown}]" } else { "{padding} {shown} " }, style)
 }
 
 fn draw_item(edit frame: Frame, row: Int, width: Size, bids: Comparison, at: Size) {
@@ -113,7 +120,8 @@ fn draw_cell(edit frame: Frame, left: Int, row: Int, app: App, cell: Cell) {
   }
 
   if is_selected and not app.typed.is_empty() { (award, style) = ("{app.typed}_", strong) }
-  put_in_column(edit frame, left, row, award, Style { ..style, reverse: is_selected })
+  is_locked = bids.offer(cell)?.is_locked else false
+  put_in_column(edit frame, left, row, award, Style { ..style, reverse: is_selected }, is_locked)
   (mark, mark_style) = reason_mark(app.review, cell)
   put_in_column(edit frame, left, row + 1, mark + unit_cost, Style {
     ..mark_style,

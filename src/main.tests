@@ -220,6 +220,19 @@ test "an undo is saved like any other change" with scenarios {
   })
 }
 
+test "a file from before there were locks opens with none, and a lock is saved" with scenarios {
+  scenarios.run(main, autostart: false, () => {
+    older = storage.contents(flood()).replace(`,"is_locked":false`, "")
+    expect not older.contains("lock")
+    write_file(saved_file, older)
+    first = start("0 of 60 packs")
+    expect not screen(first).contains("[")
+    first.type_text("lq")
+    expect first.wait_for_exit(1s) == 0
+    _ = start("[0 of 60 packs]")
+  })
+}
+
 test "any terms, quote and reason read back as they were saved" (
   terms: supplier.Terms,
   quoted: quote.Quote,

@@ -47,6 +47,23 @@ test "every award that passes over a cheaper offer has its own reason in the exp
   expect reasons.all(reason => text.contains(reason)) and text.count("Reason for") == reasons.size
 }
 
+test "locks change neither the reasons that are needed nor the export" (world: World) {
+  var bids = world.build(), locked = world.build()
+  for item in 0..3 {
+    for supplier in 0..3 {
+      locked.toggle_lock(cell(item, supplier)) catch _ {}
+    }
+  }
+
+  expect Review(locked).unexplained() == Review(bids).unexplained()
+  for marked in Review(bids).unexplained() {
+    bids = Review(bids).with_reason(marked, "Closer.")
+    locked = Review(locked).with_reason(marked, "Closer.")
+  }
+
+  expect exported(locked) == exported(bids)
+}
+
 // The rows of the table under a heading, as a reader sees them. Cells are split by " | ", and the
 // lines in a cell by " / ".
 fn rows_under(heading: Str, source: Str) -> List<Text> {

@@ -106,6 +106,10 @@ pub spec fn offer_in(bids: Comparison, cell: Cell) -> Offer? {
   offer_for(bids.suppliers[cell.supplier], cell.item)
 }
 
+pub spec fn is_locked(bids: Comparison, cell: Cell) -> Bool {
+  offer_in(bids, cell)?.is_locked else false
+}
+
 pub spec fn packs_sent(from: Supplier, item: Int) -> Int { offer_for(from, item)?.awarded else 0 }
 
 pub spec fn units_sent(from: Supplier, item: Int) -> Int {
@@ -157,6 +161,7 @@ pub spec fn answers(bids: Comparison, cell: Cell, rival: Size) -> Bool {
 pub spec fn has_forgotten(name: Str, before: Offer?, after: Offer?) -> Bool {
   after?.quote == before?.quote
     and after?.awarded == before?.awarded
+    and after?.is_locked == before?.is_locked
     and after?.reason?.text == before?.reason?.text
     and after?.reason?.rivals == before?.reason?.rivals.filter(rival => rival != name)
 }

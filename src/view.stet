@@ -74,6 +74,7 @@ fn command_keys(edit app: App, export: fn(edit App)) {
   if ui.is_pressed(:char('I')) { app.open(form.for_item(app.bids(), app.cursor.item)) }
   if ui.is_pressed(:char('S')) { app.open(form.for_supplier(app.bids(), app.cursor.supplier)) }
   if ui.is_pressed(:char('t')) { app.open(form.for_heading(app.bids().heading)) }
+  if ui.is_pressed(:char('l')) { app.toggle_lock() }
   if ui.is_pressed(:char('r'), help: "reason") { app.ask_for_reason() }
   if ui.is_pressed(:char('x'), help: "export") { export(edit app) }
   if ui.is_pressed(:char('d')) { app.dialog = :removal }

@@ -121,6 +121,7 @@ test "a later arrival day takes an award out of the need" {
 test "the help fits the screen" {
   screen = screen_after("?")
   expect screen.contains("Arrows") and screen.contains("close")
+  expect screen.contains("l       lock or unlock") and screen.contains("a locked award")
 }
 
 test "the working shows a discount only while it's earned" {
@@ -198,6 +199,7 @@ const strokes: [Str] = [
   "s",
   "S",
   "t",
+  "l",
   "r",
   "d",
   "u",
@@ -372,4 +374,34 @@ test "the reason box keeps what matters in sight, and reaches every rival" (seed
 
   // The rivals get their room back as the reason is deleted.
   for _ in 0..=reason.size { expect_usable(in_box(desk.press("\x7f")), count) }
+}
+
+test "l locks and unlocks the selected award, and u undoes either" {
+  var desk = desk_with(App(flood()))
+  locked = desk.press("{right}4\rl")
+  expect locked.contains("[4 of 400 packs]") and locked.count("[") == 1
+  expect locked.contains("Locked   4 packs (20 sheets) for 240.00 USD")
+  expect not desk.press("l").contains("[")
+  expect desk.press("u").contains("[4 of 400 packs]")
+  expect not desk.press("u").contains("[")
+}
+
+test "a lock outlasts typing, clearing and a new quote, but not the quote's removal" {
+  var desk = desk_with(App(flood()))
+  expect desk.press("l").contains("Locked   at no packs")
+  expect desk.press("7\r").contains("[7 of 60 packs]")
+  expect desk.press(delete).contains("[0 of 60 packs]")
+  expect desk.press("\r\r\r\x1570\r\r").contains("[0 of 70 packs]")
+  requoted = desk.press("do\r10\r100\r80\r\r")
+  expect requoted.contains("0 of 80 packs") and not requoted.contains("[")
+}
+
+test "l says so where there's no quote, and changes nothing" {
+  var desk = desk_with(App(each(flood(), comparison.Comparison(flood().heading))))
+  expect desk.press("{down}{down}l").contains("There's no quote here to lock.")
+  expect desk.app.past.is_empty() and not desk.app.is_unsaved
+}
+
+test "a lock cuts no figure short" {
+  expect screen_after("\r\r\r\x15100000\r\r99999\rl").contains("[99,999 of 100,000]")
 }
