@@ -17,7 +17,7 @@ pub data Discount { from_packs: Packs, deal: Deal }
 
 pub data Quote { pack_size: Units, pack_price: Price, stock: Packs, discounts: List<Discount> = [] }
 
-type PackPrice = Int where 0 <= it <= 100_000_000_000_000_000
+pub type PackPrice = Int where 0 <= it <= 100_000_000_000_000_000
 
 // What a pack costs under a deal, on the same scale as an Unrounded.
 fn Deal.applied_to(self, list_price: Price) -> PackPrice {
@@ -56,6 +56,21 @@ pub fn Quote.price_of(self, packs: Packs) -> Unrounded {
 
   discount = @discount_at(packs) else return money.unrounded(@pack_price) * packs
   i128(packs) * discount.deal.applied_to(@pack_price)
+}
+
+// Each count of packs within the stock at which a pack gets cheaper, with its price from there on.
+// The first is at no packs.
+pub fn Quote.price_breaks(self) -> List<(Packs, PackPrice)> {
+  var breaks: List<(Packs, PackPrice)> = [(0, @pack_price.units * 10_000)]
+  for discount in @discounts.sorted_by(discount => discount.from_packs) {
+    price = discount.deal.applied_to(@pack_price)
+    (last_count, last_price) = breaks[breaks.size - 1]
+    if discount.from_packs > @stock or price >= last_price { continue }
+    if discount.from_packs == last_count { _ = breaks.pop() }
+    breaks.push((discount.from_packs, price))
+  }
+
+  breaks
 }
 
 pub fn Quote.units_in(self, packs: Packs) -> i128 { i128(packs) * @pack_size }
