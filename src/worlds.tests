@@ -92,7 +92,7 @@ pub fn close_rivals(edit rng: random.Rng, rate: Rate = money.par) -> Comparison 
   bids
 }
 
-const awkward_rates: [Rate] = [
+pub const awkward_rates: [Rate] = [
   Rate { foreign: 129.5, home: 1 },
   Rate { foreign: 1, home: 1.087 },
   Rate { foreign: 3_701, home: 1 },
@@ -131,7 +131,7 @@ pub fn near_ties(edit rng: random.Rng) -> Comparison {
 }
 
 // The price in a supplier's currency that's nearest to so many thousandths of a dollar.
-fn price_at(rate: Rate, thousandths: Int) -> money.Price {
+pub fn price_at(rate: Rate, thousandths: Int) -> money.Price {
   units = thousandths.mul_div(rate.foreign.units, rate.home.units, :half_up) else panic("it fits")
   money.Price(money.Thousandths.units(units))
 }
