@@ -71,6 +71,20 @@ pub fn Comparison.offer(self, cell: Cell) -> read Offer? {
   @suppliers[cell.supplier].offers[cell.item]
 }
 
+// The cells that have a quote, in reading order.
+pub fn Comparison.quoted_cells(self) -> List<Cell> {
+  claim every cell: Cell { result.has(cell) == (rules.offer_in(self, cell) is not none) }
+
+  var cells = List<Cell>()
+  for item in 0..@items.size {
+    for supplier, from in @suppliers {
+      if from.offers[item] is not none { cells.push(Cell { item, supplier }) }
+    }
+  }
+
+  cells
+}
+
 pub fn Comparison.full_cost(self) -> Cents {
   claim result == rules.full_cost(self)
 

@@ -138,6 +138,15 @@ pub spec fn shortfall(bids: Comparison, item: Int) -> Int {
   max(need - units_in_time(bids, item), 0)
 }
 
+// The item is short only if all of the unlocked stock that's in time is ordered.
+pub spec fn is_supplied(bids: Comparison, item: Int) -> Bool {
+  shortfall(bids, item) == 0 or every from in bids.suppliers {
+    if offer_for(from, item) is some(offer) and from.terms.arrival_day <= bids.heading.deadline {
+      offer.is_locked or offer.awarded == offer.quote.stock
+    }
+  }
+}
+
 pub spec fn are_distinct(names: [Text]) -> Bool {
   every i, one in names {
     every j, other in names { i == j or unicode.name_key(one) != unicode.name_key(other) }

@@ -55,23 +55,12 @@ fn drawn_discount(edit rng: random.Rng, stock: Int) -> Discount {
   Discount { from_packs: rng.below(stock + 2), deal: :percent_off(quote.Percent(percent)) }
 }
 
-pub fn cells(bids: Comparison) -> List<Cell> {
-  var quoted = List<Cell>()
-  for item in 0..bids.items.size {
-    for supplier in 0..bids.suppliers.size {
-      if bids.offer(Cell { item, supplier }) is not none { quoted.push(Cell { item, supplier }) }
-    }
-  }
-
-  quoted
-}
-
 pub fn packs_in(bids: Comparison, cell: Cell) -> Int { bids.offer(cell)?.awarded else 0 }
 pub fn is_locked(bids: Comparison, cell: Cell) -> Bool { bids.offer(cell)?.is_locked else false }
 
 // The comparison with just its locked awards and these.
 pub fn with_orders(take bids: Comparison, orders: [Order]) -> Comparison {
-  for cell in cells(bids) {
+  for cell in bids.quoted_cells() {
     if not is_locked(bids, cell) { bids.award(cell, 0) }
   }
 
@@ -87,7 +76,14 @@ pub fn with_orders(take bids: Comparison, orders: [Order]) -> Comparison {
 pub fn choices(bids: Comparison, cell: Cell) -> (Int, Int) {
   offer = bids.offer(cell) else return (0, 0)
   if offer.is_locked { return (offer.awarded, offer.awarded) }
-  (0, if bids.suppliers[cell.supplier].terms.arrival_day > bids.heading.deadline { 0 } else { offer.quote.stock })
+  (
+    0,
+    if bids.suppliers[cell.supplier].terms.arrival_day > bids.heading.deadline {
+      0
+    } else {
+      offer.quote.stock
+    },
+  )
 }
 
 fn units_in_time(bids: Comparison, cell: Cell, packs: Int) -> Int {
@@ -123,7 +119,10 @@ pub fn lowest_cost(bids: Comparison, per_award: Cents = 0) -> Cents {
         for (used, units), cost in splits {
           now_used = if packs > 0 { used | (1 << supplier) } else { used }
           total = cost + own + (if now_used == used { 0 } else { from.terms.delivery_charge() })
-          edit best = longer.get_or_insert((now_used, min(units + units_in_time(bids, cell, packs), wanted)), total)
+          edit best = longer.get_or_insert(
+            (now_used, min(units + units_in_time(bids, cell, packs), wanted)),
+            total,
+          )
           best = min(best, total)
         }
       }
@@ -131,8 +130,34 @@ pub fn lowest_cost(bids: Comparison, per_award: Cents = 0) -> Cents {
       splits = longer
     }
 
-    splits = Map.of_pairs(splits.filter_map(((used, units), cost) => if units == wanted { ((used, 0), cost) } else { none }))
+    splits = Map.of_pairs(splits.filter_map(((used, units), cost) => if units == wanted {
+      ((used, 0), cost)
+    } else {
+      none
+    }))
   }
 
   splits.values().min() else panic("ordering everything is a split")
+}
+
+// Nothing is short that could be supplied, a late supplier has only what's locked, and no unlocked
+// pack can go without raising the cost or adding to a shortfall.
+pub fn follows_rules(bids: Comparison) -> Bool {
+  for item in 0..bids.items.size {
+    if bids.shortfall(item) != least_shortfall(bids, item) { return false }
+  }
+
+  for cell in bids.quoted_cells() {
+    (packs, (fewest, most)) = (packs_in(bids, cell), choices(bids, cell))
+    if packs > most { return false }
+    if packs == fewest { continue }
+    var fewer = copy bids
+    fewer.award(cell, packs - 1)
+    if fewer.full_cost() <= bids.full_cost()
+        and fewer.shortfall(cell.item) == bids.shortfall(cell.item) {
+      return false
+    }
+  }
+
+  true
 }

@@ -131,6 +131,17 @@ pub fn find(bids: Comparison) -> List<Swap> {
   found
 }
 
+// The swap that `find` has for this pair, for a caller who may not have time for them all.
+pub fn between(bids: Comparison, chosen: Size, rival: Size) -> Swap? {
+  require chosen < bids.suppliers.size and rival < bids.suppliers.size
+
+  if rival == chosen or not bids.suppliers[rival].terms.is_on_time(bids.heading.deadline) {
+    return none
+  }
+
+  best_swap(bids, chosen, rival, awards_to(bids, bids.suppliers[chosen]))
+}
+
 // Spare units that only came from rounding up to a whole pack needn't be replaced. A larger surplus
 // was ordered on purpose, so a rival has to match it.
 fn awards_to(bids: Comparison, chosen: Supplier) -> List<Award> {

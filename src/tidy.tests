@@ -1,0 +1,62 @@
+import random
+import ./quote { Discount, Quote }
+import ./samples { cell, coast, delta, large_packs_against, packs_of, tarpaulins }
+import ./splits { is_locked, packs_in }
+
+// A drawn comparison, with all that's unlocked ordered from those of its offers that `rng` picks.
+fn overordered(edit rng: random.Rng) -> Comparison {
+  var bids = splits.drawn(edit rng, splits.tiny)
+  for at in bids.quoted_cells() {
+    if not is_locked(bids, at) and rng.below(4) > 0 {
+      bids.award(at, offer_at(bids, at).quote.stock)
+    }
+  }
+
+  bids
+}
+
+// No lock is broken, no shortfall grows, and the cost doesn't rise.
+fn expect_no_worse(after: Comparison, before: Comparison) {
+  expect after.full_cost() <= before.full_cost()
+  for item in 0..before.items.size { expect after.shortfall(item) <= before.shortfall(item) }
+  for at in before.quoted_cells() {
+    expect not is_locked(before, at) or after.offer(at) == before.offer(at)
+  }
+}
+
+test "trimming a split that's supplied makes it follow the rules" (seed: u64) {
+  var rng = random.new(seed)
+  before = overordered(edit rng)
+  var after = copy before
+  trim(edit after)
+  expect_no_worse(after, before)
+  expect splits.follows_rules(after) == is_supplied(before)
+  for bids in [before, after] { expect follows_rules(bids) == splits.follows_rules(bids) }
+}
+
+test "extra packs are trimmed unless their discount makes the award cheaper" {
+  (percent, packs) = each((49, 10), (50, 10), (51, 20))
+  discounts: List<Discount> = [
+    Discount { from_packs: 20, deal: :percent_off(quote.Percent(percent)) },
+  ]
+  var bids = large_packs_against(Quote { ..packs_of(100, 10, quote.max_packs), discounts })
+  bids.award(cell(tarpaulins, delta), 0)
+  bids.award(cell(tarpaulins, coast), quote.max_packs)
+  trim(edit bids)
+  expect packs_in(bids, cell(tarpaulins, coast)) == packs
+}
+
+test "once the swaps are taken, only those that touch a lock are left" (seed: u64) {
+  var rng = random.new(seed)
+  before = overordered(edit rng)
+  var after = copy before
+  expect take_swaps(edit after, Clock.monotonic() + 1s)
+  expect_no_worse(after, before)
+  expect swaps.find(after).all(swap => touches_lock(swap, after))
+}
+
+test "no swap is taken after the deadline" {
+  var bids = large_packs_against(packs_of(5, 55, 18))
+  expect not take_swaps(edit bids, Clock.monotonic())
+  expect bids == large_packs_against(packs_of(5, 55, 18))
+}
