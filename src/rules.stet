@@ -185,3 +185,21 @@ pub spec fn differs_only_in(cell: Cell, before: Comparison, after: Comparison) -
       other == cell or offer_in(after, other) == offer_in(before, other)
     }
 }
+
+// The same offer, or the same with another award typed into it, which it can't have if it's locked.
+pub spec fn is_reawarded(before: Offer?, after: Offer?) -> Bool {
+  is_cleared = after?.awarded == 0 and before?.awarded != 0
+  after?.quote == before?.quote
+    and after?.is_locked == before?.is_locked
+    and after?.reason == (if is_cleared { none } else { before?.reason })
+    and if before?.is_locked == true { after?.awarded == before?.awarded }
+}
+
+// Nothing differs but unlocked awards, and the reasons of those that were cleared.
+pub spec fn differs_only_in_awards(before: Comparison, after: Comparison) -> Bool {
+  after.heading == before.heading
+    and after.items == before.items
+    and after.suppliers.size == before.suppliers.size
+    and (every at, from in before.suppliers { after.suppliers[at].terms == from.terms })
+    and every cell: Cell { is_reawarded(offer_in(before, cell), offer_in(after, cell)) }
+}

@@ -96,3 +96,21 @@ pub fn many_rivals(count: Size, suffix: Str = "") -> Comparison {
   bids.award(cell(tarpaulins, 0), 20)
   bids
 }
+
+// Ten items from eight suppliers, whose units' prices often tie, with nothing awarded.
+pub fn ten_by_eight() -> Comparison {
+  var bids = Comparison(Heading { title: "Flood relief", currency: "USD", deadline: 5 })
+  for j in 1..=8 { bids.put_supplier(j - 1, in_dollars("Supplier {j}", Price(400 * j), 3)) }
+  for i in 1..=10 {
+    bids.put_item(i - 1, Item { name: "Item {i}", unit: "units", need: 5000 * i - 7 })
+    for j in 1..=8 {
+      (size, k) = (i + 3 * j, i * j % 11)
+      discounts: List<Discount> = [Discount { from_packs: 600, deal: :pack_price(cents(size * (95 + k))) }]
+      bids.put_quote(cell(i - 1, j - 1), Quote { ..packs_of(size, cents(size * (100 + k)), 1000), discounts })
+    }
+  }
+
+  bids
+}
+
+fn cents(count: Int) -> Price { Price(money.Thousandths.units(10 * count)) }
