@@ -3,13 +3,20 @@ import ./comparison { Cell, Comparison, Heading }
 import ./entry
 import ./form { Field, Form }
 import ./offer
+import ./proposal { Proposal }
 import ./review { Review }
 import ./quote
+import ./wording
 
 pub type Notice = info(Text) | warning(Text)
 
 // `problem` is why the form was last refused.
-pub type Dialog = form(Form, problem: form.Problem?) | removal | help
+pub type Dialog =
+  | form(Form, problem: form.Problem?)
+  | removal
+  | help
+  | searching
+  | proposal(Frozen<Proposal>)
 
 pub type Removable = quote | item | supplier
 
@@ -162,6 +169,29 @@ pub fn App.remove(edit self, what: Removable) {
   @dialog = none
   @change(bids)
   @inform("The {what.name} is removed. Press u to undo that.")
+}
+
+// A box opens only if there's something to list.
+pub fn App.show_proposal(edit self, take found: Proposal) {
+  if not found.changes().is_empty() or wording.short_item_count(found.after) > 0 {
+    @dialog = :proposal(Frozen.of(found))
+    return
+  }
+
+  @dialog = none
+  if found.is_sure { @inform(found.verdict()) } else { @warn(found.verdict()) }
+}
+
+pub fn App.take_proposal(edit self) {
+  // The comparison becomes the one that was shown, in a step that one undo takes back.
+  claim (old @dialog) is some(:proposal(shown)) and @review.bids == shown.after
+  claim @review.bids == old @review.bids
+    or (@past.size == (old @past).size + 1 and @past[@past.size - 1] == old @review.bids)
+
+  some(:proposal(shown)) = copy @dialog else panic("a proposal is open")
+  @dialog = none
+  @change(shown.after)
+  @inform("The proposal is taken. Press u to undo that.")
 }
 
 // Goes to an award whose reason is holding up the export, and asks for it.

@@ -3,7 +3,6 @@ import ./market { Market }
 import ./money { Price }
 import ./samples { cell, in_dollars, large_packs_against, packs_of, tarpaulins }
 import ./splits { Shape }
-import ./supplier { Terms }
 import ./quote
 
 test "fractions are compared exactly" (one: u8, other: u8, under: u8, other_under: u8) {

@@ -3,7 +3,10 @@ import extra/term_ui as ui
 import extra/tui
 import ./app { App }
 import ./form { Form, Problem }
-import ./grid { bad, caution, faint, strong }
+import ./grid { bad, caution, faint, good, strong }
+import ./money { cents_text }
+import ./proposal { Proposal }
+import ./wording
 
 const dialog_width = 76
 const label_width = 17
@@ -18,6 +21,7 @@ const keys: [(Str, Str)] = [
   ("i, I", "add an item, or change this one"),
   ("s, S", "add a supplier, or change this one's terms and rate"),
   ("l", "lock or unlock this award, so that proposals leave it alone"),
+  ("c", "propose the cheapest split, around the locked awards"),
   ("r", "write the reason for passing over a cheaper offer"),
   ("t", "change the title or the deadline"),
   ("x", "export the comparison, once every reason is written"),
@@ -38,6 +42,12 @@ pub fn show(edit app: App) {
     some(:form(..)) => form_dialog(edit app)
     some(:removal) => removal_dialog(edit app)
     some(:help) => help_dialog(edit app)
+    some(:searching) => ui.dialog(
+      "searching",
+      "Proposal",
+      () => ui.label("Searching. This can take up to 10 seconds."),
+    )
+    some(:proposal(_)) => proposal_dialog(edit app)
     none => {}
   }
 }
@@ -129,6 +139,75 @@ fn removal_dialog(edit app: App) {
     definition("Esc", "nothing")
     if ui.is_pressed(:escape) { app.dialog = none }
   })
+}
+
+// Only the shortfalls and the changes scroll, in the room that the rest of the box leaves.
+fn proposal_dialog(edit app: App) {
+  some(:proposal(shown)) = copy app.dialog else panic("a proposal is open")
+  ui.dialog("proposal", "Proposal", width: :at_most(dialog_width), () => {
+    change_count = shown.changes().size
+    ui.text(shown.verdict(), style: if shown.is_sure { good } else { caution })
+    proposal_costs(shown)
+    ui.row(gap: 3, () => {
+      is_short = wording.short_item_count(shown.after) > 0
+      ui.label(wording.verdict(shown.after), style: if is_short { bad } else { good })
+      if change_count > 0 {
+        ui.label("{change_count.with_noun("award", "awards")} would change")
+      }
+    })
+
+    ui.separator()
+    ui.with_size(height: :fit, (columns, _) => {
+      lines = proposal_lines(shown, max(columns - scroll_bar_width, 1))
+      ui.scroll_list(
+        "lines",
+        lines.size,
+        height: :fit,
+        at => ui.label(lines[at].0, style: lines[at].1),
+      )
+    })
+
+    ui.separator()
+    actions = if change_count > 0 { "Enter: take it.  Esc: cancel." } else { "Esc: close." }
+    ui.label("{actions}  Arrows, Page Down, Page Up: scroll.", style: faint)
+    if ui.is_pressed(:escape) { app.dialog = none }
+    if ui.is_pressed(:enter) {
+      if change_count > 0 { app.take_proposal() } else { app.dialog = none }
+    }
+  })
+}
+
+fn proposal_costs(shown: Proposal) {
+  (now, then) = (shown.before.full_cost(), shown.after.full_cost())
+  currency = shown.before.heading.currency
+  ui.text("Full cost now      {cents_text(now)} {currency}", style: strong)
+  if shown.after == shown.before { return }
+  ui.text("With the proposal  {cents_text(then)} {currency}", style: strong)
+  difference =
+    "{cents_text((then - now).abs())} {currency} {if then > now { "more" } else { "less" }}"
+  ui.text("That's {if then == now { "the same" } else { difference }}.")
+}
+
+fn proposal_lines(shown: Proposal, width: Size) -> List<(Text, tui.Style)> {
+  bids = shown.after
+  var lines = List<(Text, tui.Style)>()
+  for at, item in bids.items {
+    short = bids.shortfall(at)
+    if short == 0 { continue }
+    for line in wrapped("{item.name}: short by {wording.count(short)} {item.unit}", width) {
+      lines.push((line, bad))
+    }
+  }
+
+  for change in shown.changes() {
+    (item, from) = (bids.items[change.cell.item], bids.suppliers[change.cell.supplier].terms)
+    packs = "{change.before.with_commas()} to {change.after.with_noun("pack", "packs")}"
+    for line in wrapped("{item.name} from {from.name}: {packs}", width) {
+      lines.push((line, grid.plain))
+    }
+  }
+
+  lines
 }
 
 fn help_dialog(edit app: App) {

@@ -233,6 +233,37 @@ test "a file from before there were locks opens with none, and a lock is saved" 
   })
 }
 
+test "a proposal works around a lock, is saved, and treats reasons as typing would" with scenarios {
+  scenarios.run(main, autostart: false, () => {
+    (down, right, left) = ("\x1b[B", "\x1b[C", "\x1b[D")
+    write_file(saved_file, storage.contents(samples.four_suppliers()))
+    first = start("Full cost 1,440.00")
+    press(first, "{down}lc", "Your awards are the cheapest with these locks.")
+    press(first, "4\r", "[4 of 20 packs]")
+    first.type_text("q")
+    expect first.wait_for_exit(1s) == 0
+
+    program = start("[4 of 20 packs]")
+    expect screen(program).contains("Full cost 1,296.00")
+    press(program, "c", "With the proposal  1,482.00 USD")
+    for text in ["186.00 USD more", "1 award would change", "Soap from Hill: 0 to 12 packs"] {
+      expect screen(program).contains(text)
+    }
+
+    press(program, "\r", "! 0.6042 each")
+    expect saved_cost() == 1_482_00
+    press(program, "x", "Why Hill for Soap?")
+    expect screen(program).contains("Delta saves 42.00 USD")
+
+    press(program, "Second source\r{left}{left}5\r", "Full cost 1,506.00")
+    press(program, "c", "With the proposal  1,480.00 USD")
+    expect screen(program).contains("Soap from Hill: 12 to 10 packs")
+    press(program, "\r{right}{right}", "Reason   Second source")
+    expect screen(program).contains("* 0.6042 each")
+    press(program, "x", "Exported to flood/comparison.html")
+  })
+}
+
 test "any terms, quote and reason read back as they were saved" (
   terms: supplier.Terms,
   quoted: quote.Quote,

@@ -7,12 +7,6 @@ import ./search
 import ./tables
 import ./tidy
 
-// An answer is due in 10 seconds, and this leaves time to draw it on a slow machine.
-const time_limit = 8s
-
-// The search is usually far quicker than the tables, so it gets this long before they take over.
-const time_before_tables = 400ms
-
 // `is_sure` is whether no split that follows the rules costs less than `after`, apart from a cent
 // for each award in either.
 pub type Proposal {
@@ -28,13 +22,14 @@ pub type Proposal {
 
 pub data Change { cell: Cell, before: Packs, after: Packs }
 
-pub fn find(bids: Comparison) -> Proposal {
+// Searches for up to `time`. If that isn't enough to be sure, a small comparison goes on to the
+// tables, which are usually far slower, but take a second or two at most.
+pub fn find(bids: Comparison, time: Duration) -> Proposal {
   claim result.before == bids
 
   left = Market(bids)
-  is_small = tables.can_solve(left)
-  (split, is_sure) = by_search(bids, left, if is_small { time_before_tables } else { time_limit })
-  if is_sure or not is_small { return Proposal(bids, split, is_sure) }
+  (split, is_sure) = by_search(bids, left, time)
+  if is_sure or not tables.can_solve(left) { return Proposal(bids, split, is_sure) }
 
   // The tables are exact, so they leave no move to take.
   Proposal(bids, better_of(bids, tables.solve(left).orders), true)
@@ -113,4 +108,16 @@ pub fn Proposal.changes(self) -> List<Change> {
   }
 
   changes
+}
+
+// What can be said of the split. Only one that's sure is ever called the cheapest.
+pub fn Proposal.verdict(self) -> Text {
+  has_locks = @before.quoted_cells().any(cell => @before.offer(cell)?.is_locked == true)
+  locks = if has_locks { " with these locks" } else { "" }
+  subject = if @after == @before { "Your awards are" } else { "This split is" }
+  if @is_sure {
+    "{subject} the cheapest{locks}."
+  } else {
+    "{subject} the best found{locks}.\nA cheaper split may exist."
+  }
 }

@@ -56,9 +56,9 @@ test "a proposal is the cheapest, and stays so once it's taken" (seed: u64) {
     worlds.close_rivals(edit rng),
   ] {
     bids = with_reasons(if rng.below(2) == 0 { widened(drawn) } else { drawn })
-    proposal = find(bids)
+    proposal = find(bids, 8s)
     expect_right(proposal, bids)
-    again = find(proposal.after)
+    again = find(proposal.after, 8s)
     expect proposal.is_sure and again.is_sure and again.changes().is_empty()
   }
 }
@@ -67,7 +67,7 @@ test "a small comparison is sure however slow the machine is" (seed: u64)
     with Clock = FakeClock { step: 60_000 } {
   var rng = random.new(seed)
   bids = with_reasons(splits.drawn(edit rng, splits.tiny))
-  proposal = find(bids)
+  proposal = find(bids, 8s)
   expect_right(proposal, bids)
   expect proposal.is_sure and proposal.after.full_cost() == splits.lowest_cost(bids)
 }
@@ -76,33 +76,34 @@ test "a proposal follows the rules wherever the time runs out" (seed: u64, step:
     with Clock = FakeClock {} {
   var rng = random.new(seed)
   bids = with_reasons(widened(splits.drawn(edit rng, splits.tiny)))
-  cheapest = find(bids).after
+  cheapest = find(bids, 8s).after
   Clock.step = (Int(step) + 1) * (1 + rng.below(8))
-  expect_right(find(bids), bids)
+  expect_right(find(bids, 8s), bids)
 
   // Awards that follow the rules and cost no more are kept, even if it isn't sure of them.
-  expect_right(find(cheapest), cheapest)
+  expect_right(find(cheapest, 8s), cheapest)
 }
 
 test "awards that cost just as little are kept, unless a pack of them could be dropped" {
   var bids = large_packs_against(packs_of(50, 600, 40))
   bids.award(cell(tarpaulins, coast), 7)
   bids.award(cell(tarpaulins, delta), 13)
-  expect find(bids).changes().is_empty()
+  expect find(bids, 8s).changes().is_empty()
 
   bids.put_quote(cell(tarpaulins, coast), packs_of(50, 0, 40))
   bids.award(cell(tarpaulins, coast), 21)
   bids.award(cell(tarpaulins, delta), 0)
-  expect find(bids).changes() == [Change { cell: cell(tarpaulins, coast), before: 21, after: 20 }]
+  expect find(bids, 8s).changes()
+    == [Change { cell: cell(tarpaulins, coast), before: 21, after: 20 }]
 }
 
 test "extra packs that just pay for themselves are kept, but not proposed" {
   discounts: List<Discount> = [Discount { from_packs: 20, deal: :percent_off(50) }]
   var bids = large_packs_against(Quote { ..packs_of(100, 10, 40), discounts })
-  expect packs_in(find(bids).after, cell(tarpaulins, coast)) == 10
+  expect packs_in(find(bids, 8s).after, cell(tarpaulins, coast)) == 10
   bids.award(cell(tarpaulins, delta), 0)
   bids.award(cell(tarpaulins, coast), 20)
-  expect find(bids).changes().is_empty()
+  expect find(bids, 8s).changes().is_empty()
 }
 
 test "any terms, quotes and need get a proposal that follows the rules" (
@@ -118,11 +119,11 @@ test "any terms, quotes and need get a proposal that follows the rules" (
     bids.put_quote(cell(tarpaulins, at), quotes[at])
   }
 
-  expect splits.follows_rules(find(bids).after)
+  expect splits.follows_rules(find(bids, 8s).after)
 }
 
 test "ten items from eight suppliers are split in the cheapest way" {
-  proposal = find(samples.ten_by_eight())
+  proposal = find(samples.ten_by_eight(), 8s)
   expect proposal.is_sure and proposal.after.full_cost() == 276_177_42
   expect proposal.after.suppliers.map(from => from.award_count() > 0)
     == [true, true, false, true, true, false, true, false]

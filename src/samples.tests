@@ -100,13 +100,21 @@ pub fn many_rivals(count: Size, suffix: Str = "") -> Comparison {
 // Ten items from eight suppliers, whose units' prices often tie, with nothing awarded.
 pub fn ten_by_eight() -> Comparison {
   var bids = Comparison(Heading { title: "Flood relief", currency: "USD", deadline: 5 })
-  for j in 1..=8 { bids.put_supplier(j - 1, in_dollars("Supplier {j}", Price(400 * j), 3)) }
+  for j in 1..=8 {
+    bids.put_supplier(j - 1, in_dollars("Supplier {j}", Price(400 * j), 3))
+  }
+
   for i in 1..=10 {
     bids.put_item(i - 1, Item { name: "Item {i}", unit: "units", need: 5000 * i - 7 })
     for j in 1..=8 {
       (size, k) = (i + 3 * j, i * j % 11)
-      discounts: List<Discount> = [Discount { from_packs: 600, deal: :pack_price(cents(size * (95 + k))) }]
-      bids.put_quote(cell(i - 1, j - 1), Quote { ..packs_of(size, cents(size * (100 + k)), 1000), discounts })
+      discounts: List<Discount> = [
+        Discount { from_packs: 600, deal: :pack_price(cents(size * (95 + k))) },
+      ]
+      bids.put_quote(cell(i - 1, j - 1), Quote {
+        ..packs_of(size, cents(size * (100 + k)), 1000),
+        discounts,
+      })
     }
   }
 
@@ -114,3 +122,27 @@ pub fn ten_by_eight() -> Comparison {
 }
 
 fn cents(count: Int) -> Price { Price(money.Thousandths.units(10 * count)) }
+
+// Delta, who comes first, is awarded everything. It takes both Coast and Hill to beat that, and
+// Euro is late.
+pub fn four_suppliers() -> Comparison {
+  var bids = Comparison(Heading { title: "Flood relief", currency: "USD", deadline: 5 })
+  bids.put_item(tarpaulins, Item { name: "Tarpaulins", unit: "sheets", need: 100 })
+  bids.put_item(soap, Item { name: "Soap", unit: "bars", need: 480 })
+  bids.put_supplier(0, in_dollars("Delta", 200, 3))
+  bids.put_supplier(1, Terms {
+    ..in_dollars("Coast", 2500, 4),
+    currency: "KES",
+    rate: Rate { foreign: 125, home: 1 },
+  })
+
+  bids.put_supplier(2, in_dollars("Hill", 30, 5))
+  bids.put_supplier(3, in_dollars("Euro", 0, 6))
+  bids.put_quote(cell(tarpaulins, 0), packs_of(10, 100, 20))
+  bids.put_quote(cell(tarpaulins, 1), packs_of(5, 6500, 30))
+  bids.put_quote(cell(tarpaulins, 3), packs_of(10, 50, 20))
+  bids.put_quote(cell(soap, 0), packs_of(48, 24, 20))
+  bids.put_quote(cell(soap, 2), packs_of(24, 13, 40))
+  for item in [tarpaulins, soap] { bids.award(cell(item, 0), 10) }
+  bids
+}

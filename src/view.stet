@@ -6,7 +6,12 @@ import ./details
 import ./dialogs
 import ./form
 import ./grid { bad, caution, faint, good, strong }
+import ./proposal
 import ./wording
+
+// A proposal is due in 10 seconds, and these leave time to draw it on a slow machine.
+const quick_search = 400ms
+const long_search = 7500ms
 
 // This runs again after every key or timer, so change the state only inside a handler, such as
 // `if ui.is_pressed(…)` or `if ui.every(…)`. `export` is called when that key is pressed.
@@ -15,6 +20,10 @@ pub fn show(edit app: App, export: fn(edit App)) {
     app.notice = none
     app.dialog is none and type_into_cell(edit app, event)
   })
+
+  if app.dialog is some(:searching) and ui.after("search", 1ms) {
+    app.show_proposal(proposal.find(app.bids(), long_search))
+  }
 
   title_line(app)
   ui.canvas((edit frame) => grid.draw(edit frame, app))
@@ -75,12 +84,23 @@ fn command_keys(edit app: App, export: fn(edit App)) {
   if ui.is_pressed(:char('S')) { app.open(form.for_supplier(app.bids(), app.cursor.supplier)) }
   if ui.is_pressed(:char('t')) { app.open(form.for_heading(app.bids().heading)) }
   if ui.is_pressed(:char('l')) { app.toggle_lock() }
+  if ui.is_pressed(:char('c')) { propose(edit app) }
   if ui.is_pressed(:char('r'), help: "reason") { app.ask_for_reason() }
   if ui.is_pressed(:char('x'), help: "export") { export(edit app) }
   if ui.is_pressed(:char('d')) { app.dialog = :removal }
   if ui.is_pressed(:char('u'), help: "undo") { app.undo() }
   if ui.is_pressed(:char('?'), help: "help") { app.dialog = :help }
   if ui.is_pressed(:char('q'), help: "quit") { ui.quit() }
+}
+
+// A longer search holds up the screen, so it waits for a frame that says so.
+fn propose(edit app: App) {
+  if app.bids().quoted_cells().is_empty() {
+    return app.inform("There are no quotes, so there's nothing to split.")
+  }
+
+  found = proposal.find(app.bids(), quick_search)
+  if found.is_sure { app.show_proposal(found) } else { app.dialog = :searching }
 }
 
 fn title_line(app: App) {
