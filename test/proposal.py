@@ -1,0 +1,151 @@
+#!/usr/bin/env python3
+"""Times the proposals of the built program, $PROGRAM, at the largest sizes that README.md promises,
+and checks the awards that Enter saves against exact fractions."""
+import fcntl
+import json
+import os
+import pty
+import random
+import re
+import select
+import struct
+import subprocess
+import termios
+import time
+from fractions import Fraction
+
+MAX_PACKS, MAX_UNITS = 99_999_999, 999_999_999
+RATES = {"USD": ("1", "1"), "KES": ("129.537", "1"), "XXX": ("0.000001", "10000000")}
+random.seed(1)
+
+
+def number(text):
+    """Marks a decimal to be written as it is, without becoming a float."""
+    return f"<{text}>"
+
+
+def price(thousandths):
+    return number(f"{thousandths // 1000}.{thousandths % 1000:03}")
+
+
+def quote(size, thousandths, stock, discounts):
+    deals = [{"from_packs": packs, "deal": {"pack_price": price(lower)}} for packs, lower in discounts]
+    return {"pack_size": size, "pack_price": price(thousandths), "stock": stock, "discounts": deals}
+
+
+def write(folder, needs, currencies, delivery, quote_for):
+    """Items and suppliers are counted from 1."""
+    suppliers = []
+    for j, currency in enumerate(currencies, 1):
+        foreign, home = map(number, RATES[currency])
+        terms = {"name": f"Supplier {j}", "currency": currency, "rate": {"foreign": foreign, "home": home}}
+        suppliers.append({
+            "terms": {**terms, "delivery": price(delivery(j)), "arrival_day": 3},
+            "offers": [{"quote": quote_for(i, j), "awarded": 0} for i in range(1, len(needs) + 1)],
+        })
+
+    os.mkdir(folder)
+    with open(f"{folder}/bids.json", "w") as file:
+        saved = json.dumps({
+            "heading": {"title": "Large", "currency": "USD", "deadline": 5},
+            "items": [{"name": f"Item {i}", "unit": "units", "need": need} for i, need in enumerate(needs, 1)],
+            "suppliers": suppliers,
+        })
+        file.write(re.sub(r'"<(.*?)>"', r"\1", saved))
+
+
+def saved_cost(folder):
+    """The full cost of the saved awards in cents, which have to meet every need."""
+    with open(f"{folder}/bids.json") as file:
+        bids = json.load(file, parse_float=Fraction)
+
+    total, units = 0, [0] * len(bids["items"])
+    for supplier in bids["suppliers"]:
+        terms, amounts = supplier["terms"], []
+        for item, offer in enumerate(supplier["offers"]):
+            packs, quoted = offer["awarded"], offer["quote"]
+            deals = [each["deal"]["pack_price"] for each in quoted["discounts"] if each["from_packs"] <= packs]
+            units[item] += packs * quoted["pack_size"]
+            if packs > 0:
+                amounts.append(packs * min([quoted["pack_price"], *deals]))
+
+        rate = Fraction(terms["rate"]["home"]) / terms["rate"]["foreign"]
+        for amount in amounts + [terms["delivery"]] * bool(amounts):
+            total += int(amount * rate * 100 + Fraction(1, 2))
+
+    assert all(got >= item["need"] for got, item in zip(units, bids["items"]))
+    return total
+
+
+def propose(folder):
+    """Presses c and then Enter. Returns what c drew, and the cost that it showed."""
+    keyboard, terminal = pty.openpty()
+    fcntl.ioctl(terminal, termios.TIOCSWINSZ, struct.pack("4H", 24, 80, 0, 0))
+    program = subprocess.Popen([os.environ["PROGRAM"], folder], stdin=terminal, stdout=terminal)
+    os.close(terminal)
+
+    def press(keys, wanted):
+        start, screen = time.monotonic(), b""
+        os.write(keyboard, keys)
+        while wanted not in screen:
+            assert select.select([keyboard], [], [], 60)[0], f"it didn't show {wanted}: {screen}"
+            screen += os.read(keyboard, 65536)
+        seconds = time.monotonic() - start
+        print(f"{folder}, {keys}: {seconds:.3f} s")
+        return screen.decode(errors="replace"), seconds
+
+    try:
+        press(b"", b"quit")
+        screen, seconds = press(b"c", b"Enter: take it")
+        press(b"\r", b"taken")
+        press(b"q", b"\x1b[?1049l")
+        assert program.wait(30) == 0
+    finally:
+        program.kill()
+
+    shown = int(re.sub(r"\D", "", re.search(r"With the proposal +([\d,.]+) USD", screen)[1]))
+    assert seconds < 10 and shown == saved_cost(folder)
+    assert ("is the cheapest" in screen) != ("A cheaper split may exist" in screen)
+    assert "is the cheapest" in screen or "Searching" in screen
+    return screen, shown
+
+
+def tied(i, j):
+    size, k = i + 3 * j, i * j % 11
+    return quote(size, size * (100 + k) * 10, 1000, [(600, size * (95 + k) * 10)])
+
+
+write("tied", [5000 * i - 7 for i in range(1, 11)], ["USD"] * 8, lambda j: 400_000 * j, tied)
+screen, cost = propose("tied")
+assert "is the cheapest" in screen and cost == 276_177_42
+
+
+def hard(i, j):
+    """Only the dear supplier's packs can make an odd need, and the rest all but tie."""
+    size, each = (3, 1_500_000) if j == 8 else (2 * random.randrange(1, 20), 1_000_000)
+    stock = 20_000 // size
+    return quote(size, size * each + j, stock, [(stock * n // 4, size * each + j - n) for n in (1, 2, 3)])
+
+
+write("hard", [49_999] * 10, ["KES"] * 8, lambda j: j, hard)
+assert "is the cheapest" in propose("hard")[0]
+
+
+def close(i, j):
+    size = random.randrange(10, 100_000)
+    each, stock = size * 1000 + random.randrange(size), MAX_UNITS // size // 3
+    return quote(size, each, stock, [(stock * n // 4, each * (100 - n) // 100) for n in (1, 2, 3)])
+
+
+needs = [MAX_UNITS - random.randrange(1000) for _ in range(200)]
+write("close", needs, ["KES"] * 40, lambda j: random.randrange(10**12), close)
+propose("close")
+
+
+def dearest(i, j):
+    each = 9_999_999_999_999 - random.randrange(10**9)
+    return quote(1, each, MAX_PACKS, [(MAX_PACKS - n, each - 10**6 // n) for n in (1, 2, 3)])
+
+
+write("dearest", [MAX_UNITS] * 200, ["XXX"] * 40, lambda j: 9_999_999_999_999, dearest)
+propose("dearest")
