@@ -78,6 +78,12 @@ fn Proposal.new(before: Comparison, split: Comparison, is_sure: Bool) -> Proposa
 
   var after = copy before
   for cell in before.quoted_cells() {
+    invariant rules.differs_only_in_awards(before, after)
+    invariant every each: Cell {
+      rules.offer_in(after, each) == rules.offer_in(before, each)
+        or rules.offer_in(after, each)?.awarded == rules.offer_in(split, each)?.awarded
+    }
+
     offer = before.offer(cell) else panic("the cell has a quote")
     packs = split.offer(cell)?.awarded else panic("a split has the same quotes")
     if not offer.is_locked and packs != offer.awarded { tidy.put_award(edit after, cell, packs) }
@@ -101,7 +107,13 @@ pub fn Proposal.changes(self) -> List<Change> {
   }
 
   var changes = List<Change>()
-  for cell in @before.quoted_cells() {
+  cells = @before.quoted_cells()
+  for at, cell in cells {
+    invariant every done in cells[..at] {
+      rules.offer_in(@before, done)?.awarded == rules.offer_in(@after, done)?.awarded
+        or any change in changes { change.cell == done }
+    }
+
     before = @before.offer(cell)?.awarded else panic("the cell has a quote")
     after = @after.offer(cell)?.awarded else panic("a proposal has the same quotes")
     if before != after { changes.push(Change { cell, before, after }) }
