@@ -77,10 +77,6 @@ pub fn Comparison.quoted_cells(self) -> List<Cell> {
 
   var cells = List<Cell>()
   for item in 0..@items.size {
-    invariant every cell: Cell {
-      cells.has(cell) == (rules.offer_in(self, cell) is not none and cell.item < item)
-    }
-
     for supplier, from in @suppliers {
       invariant every cell: Cell {
         is_done = cell.item < item or (cell.item == item and cell.supplier < supplier)

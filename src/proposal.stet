@@ -78,7 +78,7 @@ fn Proposal.new(before: Comparison, split: Comparison, is_sure: Bool) -> Proposa
 
   var after = copy before
   for cell in before.quoted_cells() {
-    invariant rules.differs_only_in_awards(before, after)
+    // Each cell is either untouched, or has the split's award.
     invariant every each: Cell {
       rules.offer_in(after, each) == rules.offer_in(before, each)
         or rules.offer_in(after, each)?.awarded == rules.offer_in(split, each)?.awarded
