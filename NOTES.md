@@ -45,6 +45,7 @@ None.
   locked, taking the cheapest split leaves no award marked.
 - The proposal's box lists the shortfalls and then the changes. The costs, the number of short items
   and the keys stay in sight while those scroll.
+- A search that takes more than a moment says so. Keys that I press meanwhile act on its answer.
 - A shortfall doesn't stop the export, which shows it. Each export replaces the last.
 - A stock can't be lowered below its award: the award has to be reduced first.
 - Changing a rate changes it for every supplier in that currency. Changing a supplier's currency

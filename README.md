@@ -30,6 +30,8 @@ go, and the export is `flood/comparison.html`, to mail or print. The screen need
 | `i`, `s` | Add an item or a supplier. `I` and `S` change the selected one. |
 | Enter | Add or change the quote in this cell. |
 | Digits | Type the packs to award, and then Enter or an arrow. Delete clears them. |
+| `l` | Lock or unlock this award. A locked one is shown in square brackets, as `[60 of 60 packs]`. |
+| `c` | Propose the cheapest split around the locked awards. Enter takes it, and Escape leaves it. |
 | `r` | Write why you passed over a cheaper offer. `!` marks an award that needs this, and `*` one that has it. If the rivals don't all fit in the box, Page Down and Page Up show the rest. |
 | `x` | Export, once every reason is written. |
 | `t`, `d`, `u` | Change the title or the deadline, remove something, undo. |
@@ -38,7 +40,23 @@ go, and the export is `flood/comparison.html`, to mail or print. The screen need
 - Type a rate either way round, as `129.5 KES = 1 USD` or `1 USD = 129.5 KES`.
 - Type discounts as `50=5%; 100=11.50`: 5% off from 50 packs, and 11.50 a pack from 100.
 - "Each" is a unit's delivered cost if that offer were the only order from its supplier, for the
-  whole need or as much as it has in stock. A delivery charge in brackets isn't being paid.
+  whole need or as much as it has in stock. A delivery charge in round brackets isn't being paid.
+
+## The cheapest split
+`c` finds the lowest full cost over all items together. Locked awards stay as they are, so one
+that's locked at zero is kept out, and every other award may change. Each need is met by the
+deadline, or else all of the unlocked stock that's in time is ordered. A late supplier gets nothing
+that isn't locked. Extra packs are ordered only for a discount, and never one that could be dropped
+for nothing. If your awards follow these rules and cost no more, they're kept.
+
+- **"The cheapest"** means that no split which follows these rules costs less, except that rounding
+  may hide a cent for each award in either split.
+- **It's always sure** with up to 10 items, 8 suppliers, needs of 50,000 units and three discounts a
+  quote. Ordinary ones take a few hundredths of a second, and the hardest about two seconds. It's
+  often sure of much larger comparisons too.
+- **It answers within 10 seconds** with up to 200 items and 40 suppliers, and any numbers allowed.
+  If it isn't sure, it offers the best that it found, or keeps your awards, and says "A cheaper
+  split may exist." How far it gets depends on the machine, so another try may give another split.
 
 ## When a reason is needed
 An offer qualifies if it arrives by the deadline and has stock left. It's cheaper if any move of
@@ -84,6 +102,13 @@ don't rule out a panic. The arithmetic that they're held to is in src/rules.stet
   rivals. Adding or renaming a supplier never makes an old reason answer them. The page has every
   offer's row, and a marked award's row is followed by the reason that was written for it. What
   those rows say otherwise, and which figure goes in which column of any table, are only tested.
+- **Locks.** Locking or unlocking changes nothing else. An award, a quote, a reason, a heading, an
+  item or a supplier's terms can be entered without making or losing a lock.
+- **Proposals.** A proposal changes only unlocked awards, and drops the reasons of just those that
+  it clears. Its list of changes has every award that differs, with the right packs, and no other.
+  Taking it gives exactly the comparison that it holds, as one step to undo. That it leaves nothing
+  short which unlocked stock could supply in time is checked on every call. **That it's the cheapest
+  is only tested,** as are the time that it takes and what its box shows.
 - **Names.** No change gives two items or two suppliers one name, and no saved file opens with that.
 - **Saving.** A change that's made through `App`'s methods, as all are, stays due to be saved until
   a save of it succeeds. The step that saves leaves nothing unsaved without recording a problem.
@@ -95,6 +120,11 @@ don't rule out a panic. The arithmetic that they're held to is in src/rules.stet
   small generated comparisons.
 - The search for cheaper offers is compared with making every possible move in small comparisons,
   including ones whose prices all but tie.
+- Proposals are compared with a plain model that finds the lowest cost of every split, in small
+  comparisons with locks, discounts and prices that all but tie, and with the time running out at
+  any point. There are two searches, which are compared with each other at up to 10 items by 8
+  suppliers. The built program is timed at that size and at 200 by 40.
+- Each proposal is checked for unlocked packs that are late, or could be dropped for nothing.
 - Reading what's typed, the keys, the forms, the wording, undo and the saved file are tested, as is
   a comparison of 100 items and 30 suppliers with the largest numbers allowed.
 - What the reason box keeps in sight is tested with up to 30 rivals, on screens of 76 by 18 and up.
