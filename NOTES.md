@@ -1,7 +1,9 @@
 # Notes
 
 ## Open questions
-None.
+- What should the export's line say when the search isn't sure, as it may not be beyond 10 items by 8
+  suppliers? The ticket's words always say "cheapest", which rule 11 forbids there. For now the line
+  says "best split found" instead, and ends with "A cheaper split may exist."
 
 ## Rules that must always hold
 1. I can only award whole packs, and never more than the supplier has in stock.
@@ -19,6 +21,9 @@ None.
 10. Taking a proposal gives exactly the awards, full cost and shortfalls that it showed.
 11. No split is called the cheapest if another that follows the proposal's rules costs less.
     Rounding may hide a cent for each award in either split.
+12. Exporting changes no award, lock or reason, and adds nothing to undo.
+13. The difference in the export's line on the cheapest split is exactly that between the line's cost
+    and the full cost on the same page.
 
 ## Other rules
 - Days count from the order. Goods that arrive on the deadline's day are in time. Late goods can be
@@ -46,6 +51,10 @@ None.
 - The proposal's box lists the shortfalls and then the changes. The costs, the number of short items
   and the keys stay in sight while those scroll.
 - A search that takes more than a moment says so. Keys that I press meanwhile act on its answer.
+- The export's line is about what c would propose if nothing were locked. It asks for no reason and
+  never stops an export: if the search fails, the line says so.
+- A missing reason stops an export before any search. Otherwise the screen says that it's exporting
+  until the page is written, and keys that I press meanwhile act after that.
 - A shortfall doesn't stop the export, which shows it. Each export replaces the last.
 - A stock can't be lowered below its award: the award has to be reduced first.
 - Changing a rate changes it for every supplier in that currency. Changing a supplier's currency
