@@ -120,7 +120,7 @@ pub fn find(bids: Comparison) -> List<Swap> {
     awards = awards_to(bids, bids.suppliers[chosen])
     for rival, supplier in bids.suppliers {
       if rival == chosen or not supplier.terms.is_on_time(bids.heading.deadline) { continue }
-      if best_swap(bids, chosen, rival, awards) is some(swap) {
+      if best_swap(bids, chosen, rival, awards, () => false) is some(swap) {
         proof is_true_if_it_adds_up(swap, bids)
         proof is_real_if_each_helps(swap, bids)
         found.push(swap)
@@ -131,15 +131,17 @@ pub fn find(bids: Comparison) -> List<Swap> {
   found
 }
 
-// The swap that `find` has for this pair, for a caller who may not have time for them all.
-pub fn between(bids: Comparison, chosen: Size, rival: Size) -> Swap? {
+// The swap that `find` has for this pair, for a caller who may not have time for them all. With
+// hundreds of discounts a quote even one pair takes minutes, so once `is_late` it settles for what
+// it has found, and may miss a swap.
+pub fn between(bids: Comparison, chosen: Size, rival: Size, is_late: fn() -> Bool) -> Swap? {
   require chosen < bids.suppliers.size and rival < bids.suppliers.size
 
   if rival == chosen or not bids.suppliers[rival].terms.is_on_time(bids.heading.deadline) {
     return none
   }
 
-  best_swap(bids, chosen, rival, awards_to(bids, bids.suppliers[chosen]))
+  best_swap(bids, chosen, rival, awards_to(bids, bids.suppliers[chosen]), is_late)
 }
 
 // Spare units that only came from rounding up to a whole pack needn't be replaced. A larger surplus
@@ -167,7 +169,13 @@ fn awards_to(bids: Comparison, chosen: Supplier) -> List<Award> {
 }
 
 // Of the moves that are cheaper, the one that shows the greatest saving.
-fn best_swap(bids: Comparison, chosen: Size, rival: Size, awards: [Award]) -> Swap? {
+fn best_swap(
+  bids: Comparison,
+  chosen: Size,
+  rival: Size,
+  awards: [Award],
+  is_late: fn() -> Bool,
+) -> Swap? {
   proved require chosen < bids.suppliers.size and rival < bids.suppliers.size and chosen != rival
   proved require bids.suppliers[rival].terms.arrival_day <= bids.heading.deadline
   proved require are_awards(bids, bids.suppliers[chosen], awards)
@@ -180,7 +188,7 @@ fn best_swap(bids: Comparison, chosen: Size, rival: Size, awards: [Award]) -> Sw
 
   (from, to) = (bids.suppliers[chosen], bids.suppliers[rival])
   var best: Swap? = none
-  for moves in candidates(bids, from, to, awards) {
+  for moves in candidates(bids, from, to, awards, is_late) {
     is_whole = moves.size == awards.size and moves.all(move => move.kept == 0)
     proof clears_if_whole(bids, from, to, awards, moves)
     if real_saving(from, to, moves, is_whole) is some(saving) and saving > (best?.saving else 0) {
@@ -222,6 +230,7 @@ fn candidates(
   from: Supplier,
   to: Supplier,
   awards: [Award],
+  is_late: fn() -> Bool,
 ) -> List<List<Transfer>> {
   proved require are_awards(bids, from, awards)
   claim every moves in result { are_sound(bids, from, to, moves) }
@@ -233,7 +242,7 @@ fn candidates(
     invariant are_sound(bids, from, to, best_exact) and are_before(best_exact, awards, at)
     invariant are_sound(bids, from, to, whole_order) and are_before(whole_order, awards, at)
 
-    options = transfers(from, to, award)
+    options = transfers(from, to, award, is_late)
     prove every option in options {
       option.item == award.item and is_sound(bids, from, to, option)
     }
@@ -309,7 +318,7 @@ fn new_delivery(from: Supplier, to: Supplier) -> Figure {
 
 // The ways worth trying to move an award. They include the cheapest of all before rounding, and the
 // cheapest that keeps nothing. One that's left out may show a cent more.
-fn transfers(from: Supplier, to: Supplier, award: Award) -> List<Transfer> {
+fn transfers(from: Supplier, to: Supplier, award: Award, is_late: fn() -> Bool) -> List<Transfer> {
   // Each can be made within the rival's stock, replaces the units, and saves what it says.
   claim every option in result {
     option.item == award.item
@@ -331,6 +340,7 @@ fn transfers(from: Supplier, to: Supplier, award: Award) -> List<Transfer> {
 
   var options = List<Transfer>()
   for own_span in spans_at_one_price(own.quote, 0, award.packs - 1) {
+    if is_late() { break }
     for rival_span in rival_spans {
       for (kept, rival_packs) in mixes.worth_trying(own_span, rival_span, units) {
         new_cost = item_cost(from, own.quote, kept, to, other.quote, rival_packs)

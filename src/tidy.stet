@@ -77,8 +77,9 @@ pub fn take_swaps(edit bids: Comparison, deadline: MonotonicTime) -> Bool {
     var has_moved = false
     for chosen in 0..bids.suppliers.size {
       for rival in 0..bids.suppliers.size {
+        found = swaps.between(bids, chosen, rival, () => Clock.monotonic() >= deadline)
         if Clock.monotonic() >= deadline { return false }
-        if swaps.between(bids, chosen, rival) is some(swap) and not touches_lock(swap, bids) {
+        if found is some(swap) and not touches_lock(swap, bids) {
           make(edit bids, swap)
           trim(edit bids)
           has_moved = true

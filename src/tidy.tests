@@ -1,3 +1,4 @@
+import clock { FakeClock }
 import random
 import ./quote { Discount, Quote }
 import ./samples { cell, coast, delta, large_packs_against, packs_of, tarpaulins }
@@ -59,4 +60,23 @@ test "no swap is taken after the deadline" {
   var bids = large_packs_against(packs_of(5, 55, 18))
   expect not take_swaps(edit bids, Clock.monotonic())
   expect bids == large_packs_against(packs_of(5, 55, 18))
+}
+
+test "a deadline that cuts a swap's search short isn't taken for having no swap" (seed: u64)
+    with Clock = FakeClock { step: 1 } {
+  var rng = random.new(seed)
+  before = overordered(edit rng)
+  var after = copy before
+  is_settled = take_swaps(edit after, Clock.monotonic() + 1ms * rng.below(100))
+  expect_no_worse(after, before)
+  expect not is_settled or swaps.find(after).all(swap => touches_lock(swap, after))
+}
+
+test "the deadline holds even if one pair of suppliers would take minutes"
+    with Clock = FakeClock { step: 100 } {
+  discounts = List.filled_by(2000, at => Discount { from_packs: at + 1, deal: :percent_off(1) })
+  quoted = Quote { ..packs_of(50, 600, 2000), discounts }
+  var bids = large_packs_against(quoted, need: 100_000)
+  bids.put_quote(cell(tarpaulins, delta), quoted)
+  expect not take_swaps(edit bids, Clock.monotonic() + 1s)
 }
