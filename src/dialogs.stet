@@ -183,9 +183,7 @@ fn proposal_costs(shown: Proposal) {
   ui.text("Full cost now      {cents_text(now)} {currency}", style: strong)
   if shown.after == shown.before { return }
   ui.text("With the proposal  {cents_text(then)} {currency}", style: strong)
-  difference =
-    "{cents_text((then - now).abs())} {currency} {if then > now { "more" } else { "less" }}"
-  ui.text("That's {if then == now { "the same" } else { difference }}.")
+  ui.text("That's {wording.difference(then, now, currency)}.")
 }
 
 fn proposal_lines(shown: Proposal, width: Size) -> List<(Text, tui.Style)> {

@@ -7,6 +7,7 @@ import screen_io { ScreenIo }
 import terminal
 import extra/term_ui as ui
 import ./app { App }
+import ./proposal
 import ./report
 import ./storage { Unusable }
 import ./view
@@ -49,10 +50,15 @@ fn autosave(folder: Path, edit app: App) {
 fn export(folder: Path, edit app: App) {
   // What's written is the page for the comparison as it is now.
   claim before storage.save_export(_, written) {
-    last report.page(shown, _) returned made and made == written and shown.bids == (old app).bids()
+    last report.page(shown, _, _) returned made
+      and made == written
+      and shown.bids == (old app).bids()
   }
 
-  page = report.page(app.review, Clock.now()) catch e { return app.ask_before_export(e.first) }
+  // A missing reason is asked for at once, without waiting for the search.
+  if app.review.unexplained().first() is some(cell) { return app.ask_before_export(cell) }
+  cheapest = proposal.find_unlocked(app.bids())
+  page = report.page(app.review, cheapest, Clock.now()) catch _ { panic("no reason is missing") }
   name = storage.save_export(folder, page) catch e { return app.warn("Not exported: {e}") }
   app.inform("Exported to {name}")
 }

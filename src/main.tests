@@ -1,4 +1,5 @@
 // These tests run the real main on a simulated machine.
+import html
 import json
 import extra/tui
 import server/scenarios { HostProcess, becomes_true, read_file, start_command, write_file }
@@ -9,7 +10,11 @@ import ./samples { cell, delta, flood, large_packs_against, packs_of, tarpaulins
 import ./supplier
 
 const saved_file = "flood/bids.json"
+const exported_file = "flood/comparison.html"
 const leave_full_screen = "\x1b[?1049l"
+const down = "\x1b[B"
+const right = "\x1b[C"
+const left = "\x1b[D"
 
 fn screen(program: HostProcess) -> Text {
   var pane = tui.Pane.new(80, 24, 0)
@@ -235,7 +240,6 @@ test "a file from before there were locks opens with none, and a lock is saved" 
 
 test "a proposal works around a lock, is saved, and treats reasons as typing would" with scenarios {
   scenarios.run(main, autostart: false, () => {
-    (down, right, left) = ("\x1b[B", "\x1b[C", "\x1b[D")
     write_file(saved_file, storage.contents(samples.four_suppliers()))
     first = start("Full cost 1,440.00")
     press(first, "{down}lc", "Your awards are the cheapest with these locks.")
@@ -261,6 +265,96 @@ test "a proposal works around a lock, is saved, and treats reasons as typing wou
     press(program, "\r{right}{right}", "Reason   Second source")
     expect screen(program).contains("* 0.6042 each")
     press(program, "x", "Exported to flood/comparison.html")
+  })
+}
+
+// Presses the keys, which end with x. Returns the page's full cost and the line that's under it.
+fn export_with(program: HostProcess, keys: Str) -> (Text, Text) {
+  scenarios.remove_file(exported_file)
+  program.type_text(keys)
+  expect becomes_true(1s, () => read_file(exported_file) is not none)
+  press(program, "", "Exported to")
+  page = read_file(exported_file) else panic("nothing was exported")
+  lines = page.lines().map(words_in)
+  at = lines.find_where(line => line.starts_with("Full cost ")) else panic("it has the full cost")
+  (lines[at], lines[at + 1])
+}
+
+fn words_in(source: Str) -> Text {
+  var words = ""
+  for token in html.tokens(source) {
+    if token is :text(text) { words.add(text) }
+  }
+
+  words
+}
+
+fn start_on_four_suppliers() -> HostProcess {
+  write_file(saved_file, storage.contents(samples.four_suppliers()))
+  start("Full cost 1,440.00")
+}
+
+fn cheapest_is(difference: Str) -> Text {
+  "The cheapest split would cost 1,350.00 USD, which is {difference}. It meets the need by day 5."
+}
+
+const are_cheapest = "These awards are the cheapest split."
+
+test "the export says what the cheapest split costs, and changes nothing" with scenarios {
+  scenarios.run(main, autostart: false, () => {
+    program = start_on_four_suppliers()
+    (full_cost, line) = export_with(program, "x")
+    expect full_cost == "Full cost 1,440.00 USD. Need met by day 5."
+    expect line == cheapest_is("90.00 USD less") and screen(program).count("10 of 20 packs") == 2
+    press(program, "u", "There's nothing to undo.")
+    expect read_file(saved_file) == storage.contents(samples.four_suppliers())
+  })
+}
+
+test "a proposal that's taken is exported as the cheapest, and one u undoes it" with scenarios {
+  scenarios.run(main, autostart: false, () => {
+    program = start_on_four_suppliers()
+    (full_cost, line) = export_with(program, "c\rx")
+    expect full_cost == "Full cost 1,350.00 USD. Need met by day 5." and line == are_cheapest
+    press(program, "u", "Full cost 1,440.00")
+    expect screen(program).count("10 of 20 packs") == 2
+  })
+}
+
+test "a lock plays no part in the export's cheapest split, and stays" with scenarios {
+  scenarios.run(main, autostart: false, () => {
+    program = start_on_four_suppliers()
+    press(program, "{down}lc", "Your awards are the cheapest with these locks.")
+    expect export_with(program, "x").1 == cheapest_is("90.00 USD less")
+    expect screen(program).contains("[10 of 20 packs]")
+  })
+}
+
+test "the cheapest split may cost more, and a missing reason leaves the last page" with scenarios {
+  scenarios.run(main, autostart: false, () => {
+    program = start_on_four_suppliers()
+    (full_cost, line) = export_with(program, "{down}4\rx")
+    expect full_cost == "Full cost 1,296.00 USD. 1 item short on day 5."
+    expect line == cheapest_is("54.00 USD more")
+
+    last_page = read_file(exported_file)
+    press(program, "{right}{right}12\r", "Full cost 1,482.00")
+    press(program, "x", "Why Hill for Soap?")
+    expect read_file(exported_file) == last_page
+    expect export_with(program, "Second source\rx").1 == cheapest_is("132.00 USD less")
+  })
+}
+
+test "the export says what even the cheapest split leaves short" with scenarios {
+  scenarios.run(main, autostart: false, () => {
+    program = start_on_four_suppliers()
+    press(program, "I\r\r\x15400\r{right}{right}{right}5\r", "Full cost 1,690.00")
+    expect export_with(program, "x").1
+      == "The cheapest split would cost 4,020.00 USD, which is 2,330.00 USD more."
+        + " It leaves 1 item short on day 5."
+
+    (full_cost, line) = export_with(program, "c\rx")
+    expect full_cost == "Full cost 4,020.00 USD. 1 item short on day 5." and line == are_cheapest
   })
 }
 

@@ -7,6 +7,11 @@ import ./search
 import ./tables
 import ./tidy
 
+// A proposal or an export is due in 10 seconds, and these leave time to draw or write it on a slow
+// machine.
+pub const quick_search = 400ms
+pub const long_search = 7500ms
+
 // `is_sure` is whether no split that follows the rules costs less than `after`, apart from a cent
 // for each award in either.
 pub type Proposal {
@@ -33,6 +38,27 @@ pub fn find(bids: Comparison, time: Duration) -> Proposal {
 
   // The tables are exact, so they leave no move to take.
   Proposal(bids, better_of(bids, tables.solve(left).orders), true)
+}
+
+// What c would propose if nothing were locked. If the quick search runs over, as it can with a
+// great many discounts, that comes out of the long one's time.
+pub fn find_unlocked(bids: Comparison) -> Proposal {
+  deadline = Clock.monotonic() + quick_search + long_search
+  unlocked = without_locks(bids)
+  quick = find(unlocked, quick_search)
+  time_left = deadline - Clock.monotonic()
+  if quick.is_sure or time_left <= 0s { quick } else { find(unlocked, time_left) }
+}
+
+fn without_locks(bids: Comparison) -> Comparison {
+  var unlocked = copy bids
+  for cell in bids.quoted_cells() {
+    if unlocked.offer(cell)?.is_locked == true {
+      unlocked.toggle_lock(cell) catch _ { panic("the cell has a quote") }
+    }
+  }
+
+  unlocked
 }
 
 // The search's split, and whether it's sure. It goes by costs before rounding, so the last quarter

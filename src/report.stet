@@ -7,6 +7,7 @@ import ./comparison { Cell, Comparison }
 import ./entry
 import ./money { cents_text }
 import ./offer { Offer }
+import ./proposal { Proposal }
 import ./review { Review }
 import ./rules
 import ./supplier { Terms }
@@ -19,7 +20,8 @@ pub data ReasonMissing { first: Cell }
 
 spec fn shows(whole: Html, part: Html) -> Bool { whole.text().bytes.contains(part.text().bytes) }
 
-pub fn page(review: Review, now: Moment) -> Html {
+// `cheapest` is what would be proposed if nothing were locked.
+pub fn page(review: Review, cheapest: Proposal, now: Moment) -> Html {
   // Nothing is exported while a reason is missing.
   claim if succeeds {
     every cell: Cell { not review.needs_reason(cell) }
@@ -53,7 +55,7 @@ pub fn page(review: Review, now: Moment) -> Html {
     <h1>{bids.heading.title}</h1>
     <p class="note">Bid comparison, exported {timestamp(now)}. Costs are in {bids.heading.currency}, and days count from the order.</p>
     <p class="summary">{wording.full_cost(bids)}. <span class="{verdict_class}">{wording.verdict(bids)}.</span></p>
-    {need_table(bids)}{supplier_table(bids)}
+    {cheapest_line(bids, cheapest)}{need_table(bids)}{supplier_table(bids)}
     """
   bottom: Html = """
 
@@ -85,6 +87,32 @@ fn framed(top: Html, parts: List<Html>, bottom: Html) -> Html {
 fn timestamp(now: Moment) -> Text {
   clock = time.time_of_day(now)
   "on {time.date(now)} at {clock.hour.zero_pad(2)}:{clock.minute.zero_pad(2)} UTC"
+}
+
+fn cheapest_line(bids: Comparison, cheapest: Proposal) -> Html {
+  if bids.quoted_cells().is_empty() { return "" }
+  "<p>{cheapest_text(bids, cheapest)}</p>\n"
+}
+
+// Only a split that's sure is ever called the cheapest.
+fn cheapest_text(bids: Comparison, cheapest: Proposal) -> Text {
+  (name, doubt) = if cheapest.is_sure {
+    ("cheapest split", "")
+  } else {
+    ("best split found", " A cheaper split may exist.")
+  }
+
+  if cheapest.changes().is_empty() { return "These awards are the {name}.{doubt}" }
+  (cost, currency) = (cheapest.after.full_cost(), bids.heading.currency)
+  difference = wording.difference(cost, bids.full_cost(), currency)
+  need = effect_on_need(cheapest.after)
+  "The {name} would cost {cents_text(cost)} {currency}, which is {difference}. {need}{doubt}"
+}
+
+fn effect_on_need(split: Comparison) -> Text {
+  (short, day) = (wording.short_item_count(split), split.heading.deadline)
+  if short == 0 { return "It meets the need by day {day}." }
+  "It leaves {short.with_noun("item", "items")} short on day {day}."
 }
 
 fn need_table(bids: Comparison) -> Html {

@@ -1,10 +1,15 @@
+import clock { FakeClock }
 import html
+import random
 import ./model { amount }
 import ./samples { buckets, cell, coast, delta, euro, flood, soap, tarpaulins }
+import ./splits
 import ./swaps
 import ./worlds { World }
 
-fn exported(bids: Comparison) -> Text { page(Review(bids), Moment.epoch()).into_text() }
+fn exported(bids: Comparison) -> Text {
+  page(Review(bids), proposal.find_unlocked(bids), Moment.epoch()).into_text()
+}
 
 test "the export has the costs, the rates and what's late" {
   var bids = flood()
@@ -219,4 +224,88 @@ test "a reason is left out once nothing is cheaper" {
   bids = explained(bids)
   bids.remove_quote(cell(tarpaulins, coast))
   expect not exported(bids).contains("Reason")
+}
+
+// The paragraph just under the full cost, if there is one.
+fn line_on_cheapest(source: Str) -> Text? {
+  lines = source.lines()
+  at = lines.find_where(line => line.contains(">Full cost ")) else panic("it has the full cost")
+  Text(try lines[at + 1].strip_prefix("<p>")?.strip_suffix("</p>"))
+}
+
+test "a split that costs the same but meets the need isn't taken for my awards" {
+  var bids = samples.four_suppliers()
+  for item in [tarpaulins, soap] { bids.award(cell(item, 0), 0) }
+  bids.award(cell(tarpaulins, 1), 19)
+  bids.award(cell(soap, 2), 24)
+  text = exported(bids)
+  expect text.contains("Full cost 1,350.00 USD") and text.contains("1 item short on day 5")
+  expect line_on_cheapest(text)
+    == "The cheapest split would cost 1,350.00 USD, which is the same. It meets the need by day 5."
+}
+
+test "there's a line on the cheapest split only if there's a quote" {
+  var bids = samples.large_packs_against(samples.packs_of(5, 55, 0))
+  bids.remove_supplier(delta)
+  expect line_on_cheapest(exported(bids)) == "These awards are the cheapest split."
+
+  bids.remove_quote(cell(tarpaulins, coast))
+  text = exported(bids)
+  expect text.contains("short on day 5.</span></p>\n<h2>The need") and not text.contains("split")
+}
+
+// The amount that follows these words, in cents.
+fn cents_after(words: Str, text: Str) -> i128 {
+  (_, some(rest)) = text.cut_text(words) else panic("there's no {words}")
+  rest.cut(' ').0.replace(",", "").replace(".", "").to_int() else panic("it's an amount")
+}
+
+test "the line agrees with a model that tries every split, and with its own page" (seed: u64) {
+  var rng = random.new(seed)
+  bids = explained(splits.drawn(edit rng, splits.tiny))
+  var unlocked = copy bids
+  for at in bids.quoted_cells() {
+    if splits.is_locked(bids, at) { unlocked.toggle_lock(at) }
+  }
+
+  text = exported(bids)
+  expect text == exported(unlocked)
+  expect (line_on_cheapest(text) is none) == bids.quoted_cells().is_empty()
+  line = line_on_cheapest(text) else return
+  (present, lowest) = (cents_after("Full cost ", text), splits.lowest_cost(unlocked))
+  is_kept = line == "These awards are the cheapest split."
+  cost = if is_kept { present } else { cents_after("The cheapest split would cost ", line) }
+
+  // Rounding may hide a cent for each award in either split.
+  expect lowest <= cost <= splits.lowest_cost(unlocked, per_award: 1) + bids.quoted_cells().size
+  expect is_kept == (splits.follows_rules(unlocked) and present <= cost)
+  if is_kept { return }
+
+  if cost == present {
+    expect line.contains(" USD, which is the same. It ")
+  } else {
+    sign = if line.contains(" USD less. It ") { -1 } else { 1 }
+    expect present + sign * cents_after(" USD, which is ", line) == cost
+    expect line.contains(" USD more. It ") == (cost > present)
+  }
+
+  short = List.filled_by(bids.items.size, item => splits.least_shortfall(unlocked, item))
+  expect line.ends_with(match short.count(units => units > 0) {
+    0 => ". It meets the need by day 4."
+    1 => ". It leaves 1 item short on day 4."
+    count => ". It leaves {count} items short on day 4."
+  })
+}
+
+test "a split that isn't sure is never called the cheapest"
+    with Clock = FakeClock { step: 60_000 } {
+  var bids = samples.ten_by_eight()
+  bids.put_supplier(8, samples.in_dollars("Supplier 9", 0, 3))
+  best = proposal.find(bids, 8s).after
+  cost = "{cents_text(best.full_cost())} USD"
+  expect line_on_cheapest(exported(bids))
+    == "The best split found would cost {cost}, which is {cost} more. It meets the need by day 5."
+      + " A cheaper split may exist."
+  expect line_on_cheapest(exported(explained(best)))
+    == "These awards are the best split found. A cheaper split may exist."
 }

@@ -1,5 +1,7 @@
+import markup
 import ./comparison { Heading, Item }
 import ./money { Rate }
+import ./proposal
 import ./quote { Discount, Quote }
 import ./report
 import ./samples {
@@ -9,6 +11,10 @@ import ./samples {
 import ./supplier { Terms }
 
 const dear_award = cell(tarpaulins, delta)
+
+fn exported(bids: Comparison) -> Html {
+  report.page(Review(bids), proposal.find_unlocked(bids), Moment.epoch())
+}
 
 fn explained() -> Comparison {
   var bids = flood()
@@ -86,7 +92,7 @@ test "smaller packs have to save a cent more than their delivery" {
   var bids = large_packs_against(small_packs)
   bids.put_supplier(coast, in_dollars("Coast", 50, 3))
   expect Review(bids).unexplained().is_empty()
-  expect report.page(Review(bids), Moment.epoch()) succeeds
+  expect exported(bids) succeeds
 
   bids.put_supplier(coast, in_dollars("Coast", 49.99, 3))
   expect passed_over(bids) == ["Coast saves 0.01 USD: add 10 packs there and keep 19 here."]
@@ -148,7 +154,7 @@ test "a rival who asks the same, or slightly more, isn't cheaper" {
   var bids = equal_quotes()
   bids.put_quote(cell(tarpaulins, coast), packs_of(5, each(money.Price(1030), 1030.10), 20))
   expect bids.full_cost() == 79_54 and Review(bids).unexplained().is_empty()
-  expect report.page(Review(bids), Moment.epoch()) succeeds
+  expect exported(bids) succeeds
 }
 
 test "an award that's split between equal quotes needs no reason" {
@@ -204,8 +210,8 @@ test "an award at an equal price isn't marked along with another for the sake of
 test "a reason that was written over rounding is kept, but left out while nothing is cheaper" {
   var bids = equal_quotes()
   bids.give_reason(dear_award, offer.Reason { text: "Same price", rivals: ["Coast"] })
-  expect not report.page(Review(bids), Moment.epoch()).text().contains("Same price")
+  expect not exported(bids).text().contains("Same price")
 
   bids.put_quote(cell(tarpaulins, coast), packs_of(5, 1000, 20))
-  expect report.page(Review(bids), Moment.epoch()).text().contains("Same price")
+  expect exported(bids).text().contains("Same price")
 }

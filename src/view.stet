@@ -6,12 +6,8 @@ import ./details
 import ./dialogs
 import ./form
 import ./grid { bad, caution, faint, good, strong }
-import ./proposal
+import ./proposal { long_search, quick_search }
 import ./wording
-
-// A proposal is due in 10 seconds, and these leave time to draw it on a slow machine.
-const quick_search = 400ms
-const long_search = 7500ms
 
 // This runs again after every key or timer, so change the state only inside a handler, such as
 // `if ui.is_pressed(…)` or `if ui.every(…)`. `export` is called when that key is pressed.

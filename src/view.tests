@@ -323,7 +323,8 @@ test "with 22 rivals, the reason box shows the greatest saving, the keys and any
   expect last.contains("R22 saves 1,560.00 USD") and last.contains("Approved")
   expect desk.press("\r").contains("* 12.0000 each")
 
-  page = report.page(desk.app.review, Moment.epoch()).into_text()
+  cheapest = proposal.find_unlocked(desk.app.bids())
+  page = report.page(desk.app.review, cheapest, Moment.epoch()).into_text()
   expect page.contains("Reason for choosing Delta:</b> Approved</p>")
   for at in 1..=22 { expect page.contains("Passed over: R{at} saves") }
 }

@@ -1,7 +1,7 @@
 // Phrases that the screen and the export share.
 import ./comparison { Comparison, Item }
 import ./entry
-import ./money
+import ./money { Cents }
 import ./offer { Offer }
 import ./quote { Deal, Packs, Quote }
 import ./supplier { Terms }
@@ -10,6 +10,13 @@ pub fn count(number: i128) -> Text { number.text().with_commas() }
 
 pub fn full_cost(bids: Comparison) -> Text {
   "Full cost {money.cents_text(bids.full_cost())} {bids.heading.currency}"
+}
+
+// How `cost` compares with `present`, as in "90.00 USD less".
+pub fn difference(cost: Cents, present: Cents, currency: Str) -> Text {
+  if cost == present { return "the same" }
+  direction = if cost > present { "more" } else { "less" }
+  "{money.cents_text((cost - present).abs())} {currency} {direction}"
 }
 
 pub fn short_item_count(bids: Comparison) -> Size {
