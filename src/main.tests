@@ -182,6 +182,7 @@ test "nothing is exported until the reason is written" with scenarios {
     program = start_on_flood()
     press(program, "\x1b[C200\x1b[Dx", "Why Delta for Tarpaulins?")
     expect screen(program).contains("Not exported") and read_file("flood/comparison.html") is none
+    expect not program.terminal_output().contains("Exporting")
 
     press(program, "Coast's road is cut.\rx", "Exported to flood/comparison.html")
     expect read_file("flood/comparison.html") is some(page) and page.contains("road is cut.")
@@ -355,6 +356,34 @@ test "the export says what even the cheapest split leaves short" with scenarios 
 
     (full_cost, line) = export_with(program, "c\rx")
     expect full_cost == "Full cost 4,020.00 USD. 1 item short on day 5." and line == are_cheapest
+  })
+}
+
+test "the screen says that it's exporting, and keys act once the page is written" with scenarios {
+  scenarios.run(main, autostart: false, () => {
+    program = start_on_four_suppliers()
+    scenarios.set_disk_fault(:stalled("flood"))
+    keys = "{down}4\r{each("q", "\x03")}"
+    (at_once, later) = each((keys, ""), ("", keys))
+    press(program, "x{at_once}", "Exporting. This can take up to 10 seconds.")
+    program.type_text(later)
+    scenarios.wait(1s)
+    expect screen(program).contains("Exporting") and saved_cost() == 1_440_00
+
+    scenarios.set_disk_fault(:ok)
+    _ = program.wait_for_exit(1s)
+    expect saved_cost() == 1_296_00
+    expect read_file(exported_file) is some(page) and page.contains("Full cost 1,440.00 USD")
+  })
+}
+
+test "an export leaves the screen as it was, but for its notice" with scenarios {
+  scenarios.run(main, autostart: false, () => {
+    program = start_on_four_suppliers()
+    before = screen(program)
+    _ = export_with(program, "x")
+    press(program, left, "Type the packs")
+    expect screen(program) == before
   })
 }
 

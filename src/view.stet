@@ -1,4 +1,5 @@
 // What the screen shows, and what each key does.
+import screen_io { ScreenIo }
 import extra/term_ui as ui
 import extra/tui
 import ./app { App }
@@ -34,6 +35,20 @@ pub fn show(edit app: App, export: fn(edit App)) {
   moving_keys(edit app)
   if app.typed.is_empty() { command_keys(edit app, export) } else { typing_keys(edit app) }
   if app.dialog is none { ui.key_help() } else { dialogs.show(edit app) }
+}
+
+// Paints the screen with this message from inside a handler, which can then go on to slow work.
+// Leaving that work to a later frame would let the keys that are already waiting act before it.
+pub fn announce(app: App, message: Str) {
+  var shown = copy app, session = ui.Session.new(ScreenIo.size())
+  shown.inform(message)
+  frame = session.render((edit provider) => with ui.View = edit provider {
+    show(edit shown, (edit _) => {})
+  })
+
+  var display = tui.Display.new(tui.Modes { palette: ScreenIo.palette() })
+  ScreenIo.write(display.draw(frame))
+  ui.repaint()
 }
 
 // Once a number has begun, every character goes into it. So "2.5" is refused, and isn't taken for

@@ -1,6 +1,7 @@
 #!/usr/bin/env python3
-"""Times the proposals of the built program, $PROGRAM, at the largest sizes that README.md promises,
-and checks the awards that Enter saves against exact fractions."""
+"""Times the proposals and exports of the built program, $PROGRAM, at the largest sizes that README.md
+promises, and checks the awards that Enter saves against exact fractions."""
+import contextlib
 import fcntl
 import json
 import os
@@ -16,6 +17,7 @@ from fractions import Fraction
 
 MAX_PACKS, MAX_UNITS = 99_999_999, 999_999_999
 RATES = {"USD": ("1", "1"), "KES": ("129.537", "1"), "XXX": ("0.000001", "10000000")}
+LEAVE_FULL_SCREEN = b"\x1b[?1049l"
 random.seed(1)
 
 
@@ -77,8 +79,9 @@ def saved_cost(folder):
     return total
 
 
-def propose(folder):
-    """Presses c and then Enter. Returns what c drew, and the cost that it showed."""
+@contextlib.contextmanager
+def running(folder):
+    """Gives a function that presses keys, and returns what they drew and how long that took."""
     keyboard, terminal = pty.openpty()
     fcntl.ioctl(terminal, termios.TIOCSWINSZ, struct.pack("4H", 24, 80, 0, 0))
     program = subprocess.Popen([os.environ["PROGRAM"], folder], stdin=terminal, stdout=terminal)
@@ -96,12 +99,34 @@ def propose(folder):
 
     try:
         press(b"", b"quit")
-        screen, seconds = press(b"c", b"Enter: take it")
-        press(b"\r", b"taken")
-        press(b"q", b"\x1b[?1049l")
+        yield press
         assert program.wait(30) == 0
     finally:
         program.kill()
+
+
+def export(folder):
+    """Presses x, and meanwhile locks, unlocks and quits. Returns the line under the full cost."""
+    with running(folder) as press:
+        _, until_told = press(b"xl", b"Exporting")
+        _, rest = press(b"lq", LEAVE_FULL_SCREEN)
+
+    assert until_told < 1 and until_told + rest < 10
+    with open(f"{folder}/bids.json") as file:
+        assert not json.load(file)["suppliers"][0]["offers"][0]["is_locked"]
+    with open(f"{folder}/comparison.html") as file:
+        line = re.search(r"Full cost .*\n<p>(.*)</p>", file.read())[1]
+
+    assert ("cheapest" in line) != line.endswith("A cheaper split may exist.")
+    return line
+
+
+def propose(folder):
+    """Presses c and then Enter. Returns what c drew, and the cost that it showed."""
+    with running(folder) as press:
+        screen, seconds = press(b"c", b"Enter: take it")
+        press(b"\r", b"taken")
+        press(b"q", LEAVE_FULL_SCREEN)
 
     shown = int(re.sub(r"\D", "", re.search(r"With the proposal +([\d,.]+) USD", screen)[1]))
     assert seconds < 10 and shown == saved_cost(folder)
@@ -116,8 +141,10 @@ def tied(i, j):
 
 
 write("tied", [5000 * i - 7 for i in range(1, 11)], ["USD"] * 8, lambda j: 400_000 * j, tied)
+assert export("tied").startswith("The cheapest split would cost 276,177.42 USD")
 screen, cost = propose("tied")
 assert "is the cheapest" in screen and cost == 276_177_42
+assert export("tied") == "These awards are the cheapest split."
 
 
 def hard(i, j):
@@ -128,6 +155,7 @@ def hard(i, j):
 
 
 write("hard", [49_999] * 10, ["KES"] * 8, lambda j: j, hard)
+assert export("hard").startswith("The cheapest split")
 assert "is the cheapest" in propose("hard")[0]
 
 
@@ -139,6 +167,7 @@ def close(i, j):
 
 needs = [MAX_UNITS - random.randrange(1000) for _ in range(200)]
 write("close", needs, ["KES"] * 40, lambda j: random.randrange(10**12), close)
+assert "It meets the need" in export("close")
 propose("close")
 
 
@@ -148,4 +177,15 @@ def dearest(i, j):
 
 
 write("dearest", [MAX_UNITS] * 200, ["XXX"] * 40, lambda j: 9_999_999_999_999, dearest)
+assert "It meets the need" in export("dearest")
 propose("dearest")
+
+
+def stepped(i, j):
+    """Looking for a move between two of these takes far longer than an export may."""
+    stock = MAX_PACKS // 3
+    return quote(7 + j, 10**7 + j, stock, [(stock * n // 1001, 10**7 - n) for n in range(1, 1001)])
+
+
+write("stepped", [MAX_UNITS] * 5, ["KES"] * 9, lambda j: j, stepped)
+assert "It meets the need" in export("stepped")
