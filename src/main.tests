@@ -1,6 +1,7 @@
 // These tests run the real main on a simulated machine.
 import html
 import json
+import sim
 import extra/tui
 import server/scenarios { HostProcess, becomes_true, read_file, start_command, write_file }
 import ./comparison { Comparison }
@@ -8,6 +9,7 @@ import ./offer
 import ./quote
 import ./samples { cell, delta, flood, large_packs_against, packs_of, tarpaulins }
 import ./supplier
+import ./money
 
 const saved_file = "flood/bids.json"
 const exported_file = "flood/comparison.html"
@@ -384,6 +386,30 @@ test "an export leaves the screen as it was, but for its notice" with scenarios 
     _ = export_with(program, "x")
     press(program, left, "Type the packs")
     expect screen(program) == before
+  })
+}
+
+test "a search that fails doesn't stop the export" with scenarios {
+  var bids = Comparison(flood().heading)
+  rate = money.Rate { foreign: 0.000_001, home: 10_000_000 }
+  for at in 0..10 {
+    terms = samples.in_dollars("Supplier {at}", 0, 3)
+    bids.put_supplier(at, supplier.Terms { ..terms, currency: "XXX", rate })
+  }
+
+  for item in 0..300 {
+    bids.put_item(item, comparison.Item { name: "Item {item}", unit: "kg", need: quote.max_units })
+    for at in 0..10 {
+      bids.put_quote(cell(item, at), packs_of(1, 9_999_999_999, quote.max_packs))
+    }
+  }
+
+  scenarios.run(main, autostart: false, () => {
+    sim.allow_panics(1)
+    write_file(saved_file, storage.contents(bids))
+    (full_cost, line) = export_with(start("Flood relief"), "x")
+    expect full_cost == "Full cost 0.00 USD. 300 items short on day 5."
+    expect line == "The cheapest split couldn't be worked out."
   })
 }
 

@@ -1,4 +1,5 @@
 // The cheapest split around the locked awards, as a change that the officer can take or leave.
+import tasks
 import ./comparison { Cell, Comparison }
 import ./market { Market, Order }
 import ./quote { Packs }
@@ -38,6 +39,12 @@ pub fn find(bids: Comparison, time: Duration) -> Proposal {
 
   // The tables are exact, so they leave no move to take.
   Proposal(bids, better_of(bids, tables.solve(left).orders), true)
+}
+
+// Like `find_unlocked`, but it's none if the search fails, so that an export can go on without it.
+// That happens beyond 200 items with the largest numbers allowed, whose costs overflow.
+pub fn try_find_unlocked(bids: Comparison) -> Proposal? {
+  tasks.isolated(() => find_unlocked(bids)) catch tasks.StopReport(_) { none }
 }
 
 // What c would propose if nothing were locked. If the quick search runs over, as it can with a

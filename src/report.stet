@@ -20,8 +20,8 @@ pub data ReasonMissing { first: Cell }
 
 spec fn shows(whole: Html, part: Html) -> Bool { whole.text().bytes.contains(part.text().bytes) }
 
-// `cheapest` is what would be proposed if nothing were locked.
-pub fn page(review: Review, cheapest: Proposal, now: Moment) -> Html {
+// `cheapest` is what would be proposed if nothing were locked, or none if that search failed.
+pub fn page(review: Review, cheapest: Proposal?, now: Moment) -> Html {
   // Nothing is exported while a reason is missing.
   claim if succeeds {
     every cell: Cell { not review.needs_reason(cell) }
@@ -89,9 +89,10 @@ fn timestamp(now: Moment) -> Text {
   "on {time.date(now)} at {clock.hour.zero_pad(2)}:{clock.minute.zero_pad(2)} UTC"
 }
 
-fn cheapest_line(bids: Comparison, cheapest: Proposal) -> Html {
+fn cheapest_line(bids: Comparison, cheapest: Proposal?) -> Html {
   if bids.quoted_cells().is_empty() { return "" }
-  "<p>{cheapest_text(bids, cheapest)}</p>\n"
+  found = cheapest else return "<p>The cheapest split couldn't be worked out.</p>\n"
+  "<p>{cheapest_text(bids, found)}</p>\n"
 }
 
 // Only a split that's sure is ever called the cheapest.
