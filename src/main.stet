@@ -7,6 +7,7 @@ import screen_io { ScreenIo }
 import terminal
 import extra/term_ui as ui
 import ./app { App }
+import ./comparison { Cell }
 import ./proposal
 import ./report
 import ./storage { Unusable }
@@ -54,6 +55,23 @@ fn export(folder: Path, edit app: App) {
       and made == written
       and shown.bids == (old app).bids()
   }
+
+  // The split on the page was looked for in that same comparison.
+  claim before report.page(shown, split, _) {
+    last proposal.try_find_unlocked(searched) returned found
+      and found == split
+      and searched == shown.bids
+  }
+
+  // Only a missing reason stops the page from being written, and then nothing is searched.
+  claim if every cell: Cell { not (old app).review.needs_reason(cell) } {
+    storage.save_export called
+  } else {
+    proposal.try_find_unlocked never called and storage.save_export never called
+  }
+
+  // No award, lock or reason changes, and there's nothing more to undo.
+  claim app.bids() == (old app).bids() and app.past == (old app).past
 
   // A missing reason is asked for at once, without waiting for the search.
   if app.review.unexplained().first() is some(cell) { return app.ask_before_export(cell) }

@@ -44,12 +44,16 @@ pub fn find(bids: Comparison, time: Duration) -> Proposal {
 // Like `find_unlocked`, but it's none if the search fails, so that an export can go on without it.
 // That happens beyond 200 items with the largest numbers allowed, whose costs overflow.
 pub fn try_find_unlocked(bids: Comparison) -> Proposal? {
+  claim if result is some(found) { rules.is_without_locks(bids, found.before) }
+
   tasks.isolated(() => find_unlocked(bids)) catch tasks.StopReport(_) { none }
 }
 
 // What c would propose if nothing were locked. If the quick search runs over, as it can with a
 // great many discounts, that comes out of the long one's time.
 pub fn find_unlocked(bids: Comparison) -> Proposal {
+  claim rules.is_without_locks(bids, result.before)
+
   deadline = Clock.monotonic() + quick_search + long_search
   unlocked = without_locks(bids)
   quick = find(unlocked, quick_search)
@@ -58,8 +62,14 @@ pub fn find_unlocked(bids: Comparison) -> Proposal {
 }
 
 fn without_locks(bids: Comparison) -> Comparison {
+  claim rules.is_without_locks(bids, result)
+
   var unlocked = copy bids
-  for cell in bids.quoted_cells() {
+  cells = bids.quoted_cells()
+  for at, cell in cells {
+    invariant rules.differs_only_in_locks(bids, unlocked)
+    invariant every done in cells[..at] { not rules.is_locked(unlocked, done) }
+
     if unlocked.offer(cell)?.is_locked == true {
       unlocked.toggle_lock(cell) catch _ { panic("the cell has a quote") }
     }

@@ -37,6 +37,11 @@ pub fn page(review: Review, cheapest: Proposal?, now: Moment) -> Html {
     }
   }
 
+  // The page has the full cost, and the line that compares the split with that same cost.
+  claim if succeeds {
+    shows(result, summary(review.bids)) and shows(result, cheapest_line(review.bids, cheapest))
+  }
+
   if review.unexplained().first() is some(first) { fail ReasonMissing { first } }
   bids = review.bids
   var sections = List<Html>()
@@ -47,16 +52,15 @@ pub fn page(review: Review, cheapest: Proposal?, now: Moment) -> Html {
     sections.push(item_section(review, item))
   }
 
-  verdict_class = if wording.short_item_count(bids) > 0 { "problem" } else { "" }
-
-  top: Html = """
+  title: Html = """
     <!doctype html>
     <html lang="en"><meta charset="utf-8"><title>{bids.heading.title}</title>{style}
     <h1>{bids.heading.title}</h1>
     <p class="note">Bid comparison, exported {timestamp(now)}. Costs are in {bids.heading.currency}, and days count from the order.</p>
-    <p class="summary">{wording.full_cost(bids)}. <span class="{verdict_class}">{wording.verdict(bids)}.</span></p>
-    {cheapest_line(bids, cheapest)}{need_table(bids)}{supplier_table(bids)}
+
     """
+  tables: Html = "{need_table(bids)}{supplier_table(bids)}"
+  top = framed(title, [summary(bids), cheapest_line(bids, cheapest)], tables)
   bottom: Html = """
 
     <p class="note">"Alone" is what an offer would cost as the only order from its supplier: whole packs for the whole need, or else all of its stock, with their discount and the delivery charge.
@@ -64,6 +68,8 @@ pub fn page(review: Review, cheapest: Proposal?, now: Moment) -> Html {
     </html>
     """
   whole = framed(top, sections, bottom)
+  proof nested(whole, top, summary(bids))
+  proof nested(whole, top, cheapest_line(bids, cheapest))
   prove every cell: Cell {
     if rules.offer_in(bids, cell) is not none { shows(whole, offer_rows(review, cell)) }
   } by {
@@ -74,6 +80,7 @@ pub fn page(review: Review, cheapest: Proposal?, now: Moment) -> Html {
 }
 
 fn framed(top: Html, parts: List<Html>, bottom: Html) -> Html {
+  claim shows(result, top)
   claim every part in parts { shows(result, part) }
 
   whole: Html = "{top}{parts}{bottom}"
@@ -89,7 +96,19 @@ fn timestamp(now: Moment) -> Text {
   "on {time.date(now)} at {clock.hour.zero_pad(2)}:{clock.minute.zero_pad(2)} UTC"
 }
 
+fn summary(bids: Comparison) -> Html {
+  verdict_class = if wording.short_item_count(bids) > 0 { "problem" } else { "" }
+  """
+    <p class="summary">{wording.full_cost(bids)}. <span class="{verdict_class}">{wording.verdict(bids)}.</span></p>
+
+    """
+}
+
 fn cheapest_line(bids: Comparison, cheapest: Proposal?) -> Html {
+  claim if not bids.quoted_cells().is_empty() and cheapest is some(found) {
+    shows(result, escaped(cheapest_text(bids, found)))
+  }
+
   if bids.quoted_cells().is_empty() { return "" }
   found = cheapest else return "<p>The cheapest split couldn't be worked out.</p>\n"
   "<p>{cheapest_text(bids, found)}</p>\n"
@@ -97,6 +116,14 @@ fn cheapest_line(bids: Comparison, cheapest: Proposal?) -> Html {
 
 // Only a split that's sure is ever called the cheapest.
 fn cheapest_text(bids: Comparison, cheapest: Proposal) -> Text {
+  // It gives the split's full cost, and just how far that is from the awards' full cost.
+  spec own = cheapest.after.full_cost()
+  spec gap = wording.difference(own, bids.full_cost(), bids.heading.currency)
+  claim cheapest.changes().is_empty()
+    or result.bytes.contains(
+      "cost {cents_text(own)} {bids.heading.currency}, which is {gap}. ".bytes
+    )
+
   (name, doubt) = if cheapest.is_sure {
     ("cheapest split", "")
   } else {
@@ -250,5 +277,5 @@ fn reason_line(chosen: Str, reason: Str) -> Html {
   "<p><b>Reason for choosing {chosen}:</b> {reason}</p>"
 }
 
-// Only for the claim above, which can't write out an Html itself.
+// Only for claims, which can't write out an Html itself.
 fn escaped(text: Str) -> Html { "{text}" }

@@ -203,3 +203,20 @@ pub spec fn differs_only_in_awards(before: Comparison, after: Comparison) -> Boo
     and (every at, from in before.suppliers { after.suppliers[at].terms == from.terms })
     and every cell: Cell { is_reawarded(offer_in(before, cell), offer_in(after, cell)) }
 }
+
+// Nothing differs but that no award is locked.
+pub spec fn is_without_locks(before: Comparison, after: Comparison) -> Bool {
+  differs_only_in_locks(before, after) and every cell: Cell { not is_locked(after, cell) }
+}
+
+pub spec fn differs_only_in_locks(before: Comparison, after: Comparison) -> Bool {
+  after.heading == before.heading
+    and after.items == before.items
+    and after.suppliers.size == before.suppliers.size
+    and (every at, from in before.suppliers { after.suppliers[at].terms == from.terms })
+    and every cell: Cell {
+      offer_in(after, cell)?.quote == offer_in(before, cell)?.quote
+        and offer_in(after, cell)?.awarded == offer_in(before, cell)?.awarded
+        and offer_in(after, cell)?.reason == offer_in(before, cell)?.reason
+    }
+}

@@ -14,6 +14,16 @@ pub fn full_cost(bids: Comparison) -> Text {
 
 // How `cost` compares with `present`, as in "90.00 USD less".
 pub fn difference(cost: Cents, present: Cents, currency: Str) -> Text {
+  claim if cost < present {
+    result == "{money.cents_text(present - cost)} {currency} less"
+  }
+
+  claim if cost > present {
+    result == "{money.cents_text(cost - present)} {currency} more"
+  }
+
+  claim if cost == present { result == "the same" }
+
   if cost == present { return "the same" }
   direction = if cost > present { "more" } else { "less" }
   "{money.cents_text((cost - present).abs())} {currency} {direction}"
