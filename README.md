@@ -33,7 +33,7 @@ go, and the export is `flood/comparison.html`, to mail or print. The screen need
 | `l` | Lock or unlock this award. A locked one is shown in square brackets, as `[60 of 60 packs]`. |
 | `c` | Propose the cheapest split around the locked awards. Enter takes it, and Escape leaves it. |
 | `r` | Write why you passed over a cheaper offer. `!` marks an award that needs this, and `*` one that has it. If the rivals don't all fit in the box, Page Down and Page Up show the rest. |
-| `x` | Export, once every reason is written. |
+| `x` | Export, once every reason is written. The page says what the cheapest split costs. |
 | `t`, `d`, `u` | Change the title or the deadline, remove something, undo. |
 | `?`, `q` | Help, quit. |
 
@@ -57,6 +57,23 @@ for nothing. If your awards follow these rules and cost no more, they're kept.
 - **It answers within 10 seconds** with up to 200 items and 40 suppliers, and any numbers allowed.
   If it isn't sure, it offers the best that it found, or keeps your awards, and says "A cheaper
   split may exist." How far it gets depends on the machine, so another try may give another split.
+
+### In the export
+Just under the full cost, one line says what `c` would propose if nothing were locked. It doesn't
+list that split's awards or ask for a reason, and it's left out if there are no quotes.
+
+> The cheapest split would cost 1,350.00 USD, which is 90.00 USD less. It meets the need by day 5.
+
+- It says "more" or "which is the same" where that's so, as it may be if your awards leave something
+  short. If the split does too, it ends with, say, "It leaves 2 items short on day 5."
+- If your awards would be kept, it reads "These awards are the cheapest split."
+- If the search isn't sure, it says "best split found" for "cheapest split", and adds "A cheaper
+  split may exist." If the search fails, as it can beyond 200 items with the largest numbers allowed,
+  it reads "The cheapest split couldn't be worked out."
+
+The page is written within 10 seconds with up to 200 items and 40 suppliers, and ordinarily at once.
+The screen says "Exporting" until then, and keys that you press meanwhile act afterwards. The
+exception is Escape: it and the key after it are read as one Alt key, so neither may act.
 
 ## When a reason is needed
 An offer qualifies if it arrives by the deadline and has stock left. It's cheaper if any move of
@@ -109,6 +126,12 @@ don't rule out a panic. The arithmetic that they're held to is in src/rules.stet
   Taking it gives exactly the comparison that it holds, as one step to undo. That it leaves nothing
   short which unlocked stock could supply in time is checked on every call. **That it's the cheapest
   is only tested,** as are the time that it takes and what its box shows.
+- **Exporting** changes no award, lock or reason, and adds nothing to undo. Only a missing reason
+  keeps the page from being sent to the disk, and then nothing is searched. The line's split is
+  looked for in the page's own comparison, with just the locks taken off. Where the line gives a
+  cost, that's the split's full cost, and the difference is exactly that from the full cost on the
+  page, with the right "less", "more" or "the same". How amounts are written, the rest of the line's
+  words, its place, the time that it takes and the keys that wait are only tested.
 - **Names.** No change gives two items or two suppliers one name, and no saved file opens with that.
 - **Saving.** A change that's made through `App`'s methods, as all are, stays due to be saved until
   a save of it succeeds. The step that saves leaves nothing unsaved without recording a problem.
@@ -123,7 +146,8 @@ don't rule out a panic. The arithmetic that they're held to is in src/rules.stet
 - Proposals are compared with a plain model that finds the lowest cost of every split, in small
   comparisons with locks, discounts and prices that all but tie, and with the time running out at
   any point. There are two searches, which are compared with each other at up to 10 items by 8
-  suppliers. The built program is timed at that size and at 200 by 40.
+  suppliers. The built program's proposals and exports are timed at that size and at 200 by 40.
+- The export's line on the cheapest split is read back, and compared with that same model.
 - Each proposal is checked for unlocked packs that are late, or could be dropped for nothing.
 - Reading what's typed, the keys, the forms, the wording, undo and the saved file are tested, as is
   a comparison of 100 items and 30 suppliers with the largest numbers allowed.

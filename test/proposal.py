@@ -112,6 +112,8 @@ def export(folder):
         _, rest = press(b"lq", LEAVE_FULL_SCREEN)
 
     assert until_told < 1 and until_told + rest < 10
+
+    # The file is written without locks, so this shows that both of those keys acted.
     with open(f"{folder}/bids.json") as file:
         assert not json.load(file)["suppliers"][0]["offers"][0]["is_locked"]
     with open(f"{folder}/comparison.html") as file:
