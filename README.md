@@ -93,50 +93,49 @@ The search is exact for every award and stock that can be entered, up to 99,999,
 that rounding may hide a cent for each award in a move.
 
 ## What's proved
-The proofs are about the figures that the program works out, and cover the calls that finish. They
-don't rule out a panic. The arithmetic that they're held to is in src/rules.stet.
+The proofs are about the figures that the program works out, by the arithmetic in src/rules.stet.
+They don't rule out a crash or a long wait. **Reading your keys and forms, and showing those figures
+on the screen and the page, are only tested,** except where a rule below says otherwise.
 
 - **Awards.** An award is whole packs within the stock, and any such award is accepted. Changing an
   award, a quote or a reason touches no other cell, and changing an item or a supplier keeps every
   award. A removal leaves the other offers with their own items and suppliers.
-- **Other changes.** A heading, an item or a supplier's terms are stored as they're given, and leave
-  the others alone, apart from a shared rate. A reason survives a new quote, or a new award that
-  isn't zero. That a form gives what was typed, for the selected cell, is only tested.
+- **Other changes.** The title, the deadline, an item and a supplier's terms are stored as they're
+  given. Changing one item leaves the other items alone. So it is with suppliers, apart from a rate
+  that they share. A reason survives a new quote, or a new award that isn't zero.
 - **Prices.** An award costs the packs that it has now, each at the lowest price that this many
   packs earn, converted to the nearest cent. Suppliers who share a currency share its rate.
 - **The full cost** is the sum of the orders. An order is its goods plus one delivery charge, or
-  nothing if there's no award. An offer's cost alone is proved too, but dividing that into "each" is
-  only tested.
+  nothing if there's no award. What an offer would cost as the only order is proved too, but
+  dividing that into "each" is only tested.
 - **The need.** Units count as in time only if they arrive by the deadline, and otherwise as late.
   A shortfall is the need less those in time, or else zero.
-- **Moves.** Every move that's found is to a rival who's in time, and can be entered. Making it
-  lowers the full cost by exactly what it says, with all of its awards and both delivery charges,
-  and adds to no shortfall. It lowers the cost before any rounding too, and by more than it would
-  without any one of its awards. The marked awards are just those in these moves. That no cheaper
-  offer is missed, that no move saves more, which spare units are replaced, and how marks and moves
-  are shown, are only tested.
+- **Cheaper offers.** An award is marked just when a move to a cheaper rival was found for it. That
+  rival is in time and has the stock. Making the move lowers the full cost by exactly what it says,
+  delivery included, and adds to no shortfall. It saves before rounding too, and would save less
+  without any one of its awards. That no cheaper offer is missed, that no move saves more, and which
+  spare units are replaced, are only tested.
 - **Reasons.** The export is refused just when a marked award lacks a reason that answers all of its
-  rivals. Adding or renaming a supplier never makes an old reason answer them. The page has every
-  offer's row, and a marked award's row is followed by the reason that was written for it. What
-  those rows say otherwise, and which figure goes in which column of any table, are only tested.
-- **Locks.** Locking or unlocking changes nothing else. An award, a quote, a reason, a heading, an
-  item or a supplier's terms can be entered without making or losing a lock.
+  rivals. Adding or renaming a supplier never makes an old reason answer them. The page has a row
+  for every offer, and a marked award's row is followed by the reason that was written for it.
+- **Locks.** Locking or unlocking changes nothing else. No other entry makes a lock, or loses one
+  unless it removes the quote.
 - **Proposals.** A proposal changes only unlocked awards, and drops the reasons of just those that
   it clears. Its list of changes has every award that differs, with the right packs, and no other.
-  Taking it gives exactly the comparison that it holds, as one step to undo. That it leaves nothing
-  short which unlocked stock could supply in time is checked on every call. **That it's the cheapest
-  is only tested,** as are the time that it takes and what its box shows.
-- **Exporting** changes no award, lock or reason, and adds nothing to undo. Only a missing reason
-  keeps the page from being sent to the disk, and then nothing is searched. The line's split is
-  looked for in the page's own comparison, with just the locks taken off. Where the line gives a
-  cost, that's the split's full cost, and the difference is exactly that from the full cost on the
-  page, with the right "less", "more" or "the same". How amounts are written, the rest of the line's
-  words, its place, the time that it takes and the keys that wait are only tested.
+  Taking it gives exactly those awards, as one step to undo. That it leaves nothing short which
+  unlocked stock could supply in time is checked on every call. **That it's the cheapest is only
+  tested,** both for `c` and in the export.
+- **Exporting** changes no award, lock or reason, and adds nothing to undo. Unless a reason is
+  missing, the program tries to write the page. That it tells you if it can't is only tested.
+- **The export's cheapest split** is looked for in the same comparison, with just the locks taken
+  off. If one is found that differs from your awards, the line gives its full cost, and exactly how
+  much less or more that is than your awards' full cost. That a split is found at all, that the full
+  cost printed above the line is that same figure, how amounts are written, and the rest of the
+  line, including "These awards are the cheapest split", are only tested.
 - **Names.** No change gives two items or two suppliers one name, and no saved file opens with that.
-- **Saving.** A change that's made through `App`'s methods, as all are, stays due to be saved until
-  a save of it succeeds. The step that saves leaves nothing unsaved without recording a problem.
-  That this step comes before the change is shown, that the problem is shown, the later tries and
-  the last save on quitting are only tested. A file that can't be read isn't taken for a missing one.
+- **Saving.** A change counts as unsaved until a save of it succeeds, and a failed save is recorded.
+  A file that can't be read isn't taken for a missing one. That a change is saved before it's shown,
+  that you're told of a failure, the later tries and the last save on quitting are only tested.
 
 ## What's only tested or checked
 - The export's tables and the grid are read back cell by cell, and compared with a plain model on
