@@ -1,5 +1,6 @@
 // These tests run the real main on a simulated machine.
 import html
+import io
 import json
 import sim
 import extra/tui
@@ -112,6 +113,65 @@ test "a second window can't save over the first" with scenarios {
     second = start("open in another window")
     expect second.wait_for_exit(1s) == 1
     press(first, "60\r", "Full cost 5,600.00")
+  })
+}
+
+fn rename(from: Path, to: Path) {
+  scenarios.main_host().run_function(() => io.rename(from, to))
+}
+
+// The file for `four_suppliers`, once Delta has this many packs of tarpaulins.
+fn file_with(packs: quote.Packs) -> Text {
+  var bids = samples.four_suppliers()
+  bids.award(cell(tarpaulins, 0), packs)
+  storage.contents(bids)
+}
+
+test "a window whose folder was renamed leaves a new one of that name alone" with scenarios {
+  scenarios.run(main, autostart: false, () => {
+    first = start_on_four_suppliers()
+    rename("flood", "flood-old")
+    second = start("Deadline day")
+    second.type_text("\x15Cholera\r\r\r")
+    expect becomes_true(1s, () => read_file(saved_file)?.contains("Cholera") == true)
+    cholera = read_file(saved_file)
+
+    press(first, "x", "Not exported")
+    press(first, "9\r", "Full cost 1,340.00")
+    expect screen(first).contains("NOT SAVED")
+    second.type_text("q")
+    expect second.wait_for_exit(1s) == 0
+    scenarios.wait(1s)
+    expect screen(first).contains("NOT SAVED")
+    expect read_file(saved_file) == cholera and read_file(exported_file) is none
+
+    rename("flood", "cholera")
+    rename("flood-old", "flood")
+    expect becomes_true(1s, () => not screen(first).contains("NOT SAVED"))
+    expect read_file(saved_file) == file_with(9)
+  })
+}
+
+test "a colleague's file isn't saved over, and my work is printed instead" with scenarios {
+  scenarios.run(main, autostart: false, () => {
+    program = start_on_four_suppliers()
+    write_file(saved_file, file_with(12))
+    press(program, "9\r", "NOT SAVED")
+    program.type_text("q")
+    expect program.wait_for_exit(1s) == 1 and read_file(saved_file) == file_with(12)
+    expect program.terminal_output().contains(file_with(9).trim())
+  })
+}
+
+test "a file that's deleted, or replaced by an exact copy, is saved with no warning"
+    with scenarios {
+  scenarios.run(main, autostart: false, () => {
+    program = start_on_four_suppliers()
+    scenarios.remove_file(saved_file)
+    if each(false, true) { write_file(saved_file, file_with(10)) }
+    press(program, "9\r", "Full cost 1,340.00")
+    expect not program.terminal_output().contains("NOT SAVED")
+    expect read_file(saved_file) == file_with(9)
   })
 }
 
