@@ -2,6 +2,7 @@
 import html
 import io
 import json
+import random
 import sim
 import extra/tui
 import server/scenarios { HostProcess, becomes_true, read_file, start_command, write_file }
@@ -117,7 +118,7 @@ test "a second window can't save over the first" with scenarios {
 }
 
 fn rename(from: Path, to: Path) {
-  scenarios.main_host().run_function(() => io.rename(from, to))
+  scenarios.main_host().run_function(() => io.rename(from, to, durable: false))
 }
 
 // The file for `four_suppliers`, once Delta has this many packs of tarpaulins.
@@ -175,6 +176,106 @@ test "a file that's deleted, or replaced by an exact copy, is saved with no warn
   })
 }
 
+// What I can do in my window, and what can happen to its folder meanwhile.
+type Happening =
+  | award
+  | export
+  | move_away
+  | move_back
+  | make_folder
+  | open_other_window
+  | close_other_window
+  | copy_in_theirs
+  | copy_in_mine
+  | delete_file
+
+// A folder that is or was called flood, with any other window that has it open.
+data Place { other_window: HostProcess? = none }
+
+type Office { flood: Place? = Place {}, moved: List<Place> = [] }
+
+// Does what's done outside my window, and returns the file that this leaves. `mine` is the one that
+// my window last read or saved. It may save during any wait, so the file is read before those.
+fn Office.disturb(edit self, happening: Happening, mine: Str) -> Text? {
+  before = read_file(saved_file)
+  if @flood is none and happening is :make_folder | :open_other_window {
+    scenarios.main_host().run_function(() => io.make_folders("flood"))
+    @flood = Place {}
+  }
+
+  here = copy @flood else {
+    if happening is :move_back and @moved.pop() is some(back) {
+      rename("moved-{@moved.size}", "flood")
+      @flood = back
+    }
+
+    return read_file(saved_file)
+  }
+
+  match happening {
+    :move_away => {
+      rename("flood", "moved-{@moved.size}")
+      @moved.push(here)
+      @flood = none
+    }
+    :open_other_window if here.other_window is none => {
+      other = start_command("flood", has_terminal: true)
+      if other.wait_for_exit(50ms) is none { @flood = Place { other_window: other } }
+    }
+    :close_other_window if here.other_window is some(other) => {
+      other.type_text("\x03")
+      expect other.wait_for_exit(50ms) == 130
+      @flood = Place {}
+    }
+    :copy_in_theirs => write_file(saved_file, file_with(0))
+    :copy_in_mine => write_file(saved_file, mine)
+    :delete_file => scenarios.remove_file(saved_file)
+    else => {}
+  }
+
+  is_file_changed = happening is :move_away | :copy_in_theirs | :copy_in_mine | :delete_file
+  if is_file_changed { read_file(saved_file) } else { before }
+}
+
+test "whatever happens to the folder, a window writes there just when it may" (seed: u64)
+    with scenarios {
+  set_time_limit(120s)
+  scenarios.run(main, autostart: false, () => {
+    program = start_on_four_suppliers()
+    var rng = random.new(seed), office = Office {}, mine = file_with(10), packs = 10
+    var is_unsaved = false
+    for _ in 0..25 {
+      happening = rng.choice(Happening.all) else panic("there are some")
+      var expected = office.disturb(happening, mine)
+      may_write = office.flood is some(here)
+        and here.other_window is none
+        and (expected is none or expected == mine)
+      if happening is :award {
+        (packs, is_unsaved) = (packs % 10 + 1, true)
+        program.type_text("{packs}\r")
+      }
+
+      if happening is :export { program.type_text("x") }
+      scenarios.wait(250ms)
+      if is_unsaved and may_write {
+        (mine, is_unsaved) = (file_with(packs), false)
+        expected = mine
+        expect start("open in another window").wait_for_exit(1s) == 1
+      }
+
+      expect read_file(saved_file) == expected
+      expect screen(program).contains("NOT SAVED") == is_unsaved
+      is_exported = read_file(exported_file) is not none
+      expect is_exported == (happening is :export and may_write)
+      if is_exported { scenarios.remove_file(exported_file) }
+    }
+
+    program.type_text("q")
+    _ = program.wait_for_exit(1s)
+    expect program.terminal_output().contains(file_with(packs).trim()) == is_unsaved
+  })
+}
+
 test "a failed save is shown, and tried again" with scenarios {
   scenarios.run(main, autostart: false, () => {
     program = start_on_flood()
@@ -183,6 +284,19 @@ test "a failed save is shown, and tried again" with scenarios {
     scenarios.set_disk_fault(:ok)
     expect becomes_true(1s, () => not screen(program).contains("NOT SAVED"))
     expect saved_cost() == 5_600_00
+  })
+}
+
+test "a save that fails after replacing the file isn't taken for someone else's" with scenarios {
+  scenarios.run(main, autostart: false, () => {
+    program = start_on_four_suppliers()
+    scenarios.set_disk_fault(:error_after(1))
+    press(program, "9\r", "NOT SAVED")
+    expect read_file(saved_file) == file_with(9)
+    press(program, "8\r", "Full cost 1,240.00")
+    scenarios.set_disk_fault(:ok)
+    expect becomes_true(1s, () => not screen(program).contains("NOT SAVED"))
+    expect read_file(saved_file) == file_with(8)
   })
 }
 
