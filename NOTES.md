@@ -24,6 +24,7 @@
 12. Exporting changes no award, lock or reason, and adds nothing to undo.
 13. The difference in the export's line on the cheapest split is exactly that between the line's cost
     and the full cost on the same page.
+14. A window never overwrites a comparison that it hasn't read or saved itself.
 
 ## Other rules
 - Days count from the order. Goods that arrive on the deadline's day are in time. Late goods can be
@@ -66,3 +67,7 @@
 - Undo goes back as far as the start of this run.
 - A folder can be open in one window at a time. A change is saved before it's shown. A failed save is
   shown and tried again, and work that still can't be saved at the end is printed, with exit code 1.
+- A window that saves or exports in another folder of the same name has that one open from then on,
+  and lets go of the one that it had.
+- A change to bids.json is only noticed at my next change or export. It's compared byte for byte, and
+  what this window wrote in a save that then failed counts as its own.

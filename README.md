@@ -42,6 +42,16 @@ go, and the export is `flood/comparison.html`, to mail or print. The screen need
 - "Each" is a unit's delivered cost if that offer were the only order from its supplier, for the
   whole need or as much as it has in stock. A delivery charge in round brackets isn't being paid.
 
+## Saving
+A window saves or exports only if no other window has the folder of that name open, and the
+bids.json there is missing or holds just what this window last read or saved. Otherwise it leaves
+the folder alone, and "NOT SAVED" or "Not exported" says why. Nothing is merged. A failed save is
+tried again, so putting the folder or the file back mends it. Work that still can't be saved at the
+end is printed, and can be kept as the bids.json of another folder.
+
+The check comes just before the write, so **a change that another program makes at the very moment
+of a save or an export can be missed,** and its file overwritten.
+
 ## The cheapest split
 `c` finds the lowest full cost over all items together. Locked awards stay as they are, so one
 that's locked at zero is kept out, and every other award may change. Each need is met by the
@@ -136,6 +146,9 @@ on the screen and the page, are only tested,** except where a rule below says ot
 - **Saving.** A change counts as unsaved until a save of it succeeds, and a failed save is recorded.
   A file that can't be read isn't taken for a missing one. That a change is saved before it's shown,
   that you're told of a failure, the later tries and the last save on quitting are only tested.
+- **Other comparisons.** Nothing is saved or exported unless bids.json was found to be missing, or
+  among the versions that this window counts as its own. Which versions those are, and that no other
+  window has the folder, are only tested.
 
 ## What's only tested or checked
 - The export's tables and the grid are read back cell by cell, and compared with a plain model on
@@ -151,6 +164,8 @@ on the screen and the page, are only tested,** except where a rule below says ot
 - Reading what's typed, the keys, the forms, the wording, undo and the saved file are tested, as is
   a comparison of 100 items and 30 suppliers with the largest numbers allowed.
 - What the reason box keeps in sight is tested with up to 30 rivals, on screens of 76 by 18 and up.
+- Saves and exports are compared with a plain model while the folder is moved, replaced and opened in
+  other windows, in generated orders.
 - A saved file is checked when it's opened, and refused if it's damaged or awards more than a stock.
 
 NOTES.md has the open questions, and the smaller rules.

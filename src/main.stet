@@ -26,6 +26,13 @@ const retry_interval = 200ms
 claim never uses App.note_saved except [autosave]
 claim never uses storage.save_export except [export]
 
+claim never uses files except [
+  storage.claim_folder,
+  storage.load,
+  storage.save,
+  storage.save_export,
+]
+
 // Saves a change before it's painted, since a terminal that stops taking output can hold up all
 // that comes after. Work goes on after a failure, which stays on the screen until a retry succeeds.
 fn autosave(folder: Path, edit app: App) {
@@ -101,7 +108,6 @@ fn run_on_screen(folder: Path, edit app: App) -> ui.Ending {
 }
 
 fn run(folder: Path) -> ui.Ending {
-  _lock = storage.claim_folder(folder)
   var app = if storage.load(folder) is some(saved) { App(saved) } else { App.first_run() }
   ending = run_on_screen(folder, edit app)
   if app.is_unsaved {
@@ -116,7 +122,13 @@ fn run(folder: Path) -> ui.Ending {
 
 fn main() -> u8 {
   options = cli.read<Options>("bids") catch e { return cli.report(e) }
-  ending = run(options.folder.path()) catch e { return io.report(1, "bids: {e.message}") }
+  folder = options.folder.path()
+  ending = {
+    with storage.Window = storage.claim_folder(folder) { run(folder) }
+  } catch e {
+    return io.report(1, "bids: {e.message}")
+  }
+
   match ending {
     :quit => 0
     :interrupted => 130  // as a shell reports Ctrl-C
