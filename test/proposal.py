@@ -15,45 +15,10 @@ import termios
 import time
 from fractions import Fraction
 
-MAX_PACKS, MAX_UNITS = 99_999_999, 999_999_999
-RATES = {"USD": ("1", "1"), "KES": ("129.537", "1"), "XXX": ("0.000001", "10000000")}
+from comparisons import MAX_PACKS, MAX_UNITS, quote, write, write_slow
+
 LEAVE_FULL_SCREEN = b"\x1b[?1049l"
 random.seed(1)
-
-
-def number(text):
-    """Marks a decimal to be written as it is, without becoming a float."""
-    return f"<{text}>"
-
-
-def price(thousandths):
-    return number(f"{thousandths // 1000}.{thousandths % 1000:03}")
-
-
-def quote(size, thousandths, stock, discounts):
-    deals = [{"from_packs": packs, "deal": {"pack_price": price(lower)}} for packs, lower in discounts]
-    return {"pack_size": size, "pack_price": price(thousandths), "stock": stock, "discounts": deals}
-
-
-def write(folder, needs, currencies, delivery, quote_for):
-    """Items and suppliers are counted from 1."""
-    suppliers = []
-    for j, currency in enumerate(currencies, 1):
-        foreign, home = map(number, RATES[currency])
-        terms = {"name": f"Supplier {j}", "currency": currency, "rate": {"foreign": foreign, "home": home}}
-        suppliers.append({
-            "terms": {**terms, "delivery": price(delivery(j)), "arrival_day": 3},
-            "offers": [{"quote": quote_for(i, j), "awarded": 0} for i in range(1, len(needs) + 1)],
-        })
-
-    os.mkdir(folder)
-    with open(f"{folder}/bids.json", "w") as file:
-        saved = json.dumps({
-            "heading": {"title": "Large", "currency": "USD", "deadline": 5},
-            "items": [{"name": f"Item {i}", "unit": "units", "need": need} for i, need in enumerate(needs, 1)],
-            "suppliers": suppliers,
-        })
-        file.write(re.sub(r'"<(.*?)>"', r"\1", saved))
 
 
 def saved_cost(folder):
@@ -161,14 +126,7 @@ assert export("hard").startswith("The cheapest split")
 assert "is the cheapest" in propose("hard")[0]
 
 
-def close(i, j):
-    size = random.randrange(10, 100_000)
-    each, stock = size * 1000 + random.randrange(size), MAX_UNITS // size // 3
-    return quote(size, each, stock, [(stock * n // 4, each * (100 - n) // 100) for n in (1, 2, 3)])
-
-
-needs = [MAX_UNITS - random.randrange(1000) for _ in range(200)]
-write("close", needs, ["KES"] * 40, lambda j: random.randrange(10**12), close)
+write_slow("close")
 assert "It meets the need" in export("close")
 propose("close")
 
