@@ -1,4 +1,5 @@
 // These tests run the real main on a simulated machine.
+import clock { FakeClock }
 import html
 import io
 import json
@@ -550,6 +551,46 @@ test "the screen says that it's exporting, and keys act once the page is written
     _ = program.wait_for_exit(1s)
     expect saved_cost() == 1_296_00
     expect read_file(exported_file) is some(page) and page.contains("Full cost 1,440.00 USD")
+  })
+}
+
+// Escape, Enter and c are listed more than once, so that they often meet.
+const single_keys =
+  "\x1b \x1b \x1b \r \r \r c c x 1 5 d i o l r R u t ? \x7f \t \x1b[Z \x1b[3~ \x1b[B \x1b[C"
+
+// With this clock every search runs out of time, as it does on a large comparison.
+fn hurried_main() -> u8 {
+  with Clock = FakeClock { step: 60_000 } { main() }
+}
+
+// The screen and the saved file that these keys lead to, if each comes this long after the last.
+fn outcome(keys: [Str], pause: Duration) -> (Text, Text?) {
+  var bids = samples.four_suppliers()
+  for at in 4..9 {
+    bids.put_supplier(at, samples.in_dollars("Supplier {at}", 0, 3))
+  }
+
+  write_file(saved_file, storage.contents(bids))
+  program = start("Full cost 1,440.00")
+  for key in keys {
+    program.type_text(key)
+    if pause > 0s { scenarios.wait(pause) }
+  }
+
+  scenarios.wait(1s)
+  shown = screen(program)
+  program.type_text("\x03")
+  expect program.wait_for_exit(1s) == 130
+  (shown, read_file(saved_file))
+}
+
+test "any keys that pile up act as they do one at a time" (seed: u64) with scenarios {
+  set_time_limit(120s)
+  var rng = random.new(seed)
+  choices = single_keys.split(' ').list()
+  keys = List.filled_by(16, _ => choices[rng.below(choices.size)])
+  scenarios.run(hurried_main, autostart: false, () => {
+    expect outcome(keys, 0s) == outcome(keys, 200ms)
   })
 }
 
