@@ -25,6 +25,7 @@
 13. The difference in the export's line on the cheapest split is exactly that between the line's cost
     and the full cost on the same page.
 14. A window never overwrites a comparison that it hasn't read or saved itself.
+15. Keys that I press during a search give the same result as if I'd waited for it.
 
 ## Other rules
 - Days count from the order. Goods that arrive on the deadline's day are in time. Late goods can be
@@ -51,11 +52,11 @@
   locked, taking the cheapest split leaves no award marked.
 - The proposal's box lists the shortfalls and then the changes. The costs, the number of short items
   and the keys stay in sight while those scroll.
-- A search that takes more than a moment says so. Keys that I press meanwhile act on its answer.
+- A search that takes more than a moment says so.
 - The export's line is about what c would propose if nothing were locked. It asks for no reason and
   never stops an export: if the search fails, the line says so.
 - A missing reason stops an export before any search. Otherwise the screen says that it's exporting
-  until the page is written, and keys that I press meanwhile act after that.
+  until the page is written.
 - A shortfall doesn't stop the export, which shows it. Each export replaces the last.
 - A stock can't be lowered below its award: the award has to be reduced first.
 - Changing a rate changes it for every supplier in that currency. Changing a supplier's currency

@@ -82,8 +82,16 @@ list that split's awards or ask for a reason, and it's left out if there are no 
   it reads "The cheapest split couldn't be worked out."
 
 The page is written within 10 seconds with up to 200 items and 40 suppliers, and ordinarily at once.
-The screen says "Exporting" until then, and keys that you press meanwhile act afterwards. The
-exception is Escape: it and the key after it are read as one Alt key, so neither may act.
+The screen says "Exporting" until then.
+
+### Keys during a search
+Keys that you press while `c` or `x` searches act afterwards, once each and in order. So that Escape
+does too, Alt with a key counts as Escape and then that key, at any time. Alt-Enter therefore cancels
+a form: Ctrl-J starts a new line in a reason.
+
+**One limit remains.** A terminal's own codes, such as those for the arrows, begin with Escape and
+then `[`, `O`, `P`, `]` or `_`. If you type one of those five straight after Escape during a search,
+the Escape may be lost with the next few keys, or they may act as a special key.
 
 ## When a reason is needed
 An offer qualifies if it arrives by the deadline and has stock left. It's cheaper if any move of
@@ -164,6 +172,8 @@ on the screen and the page, are only tested,** except where a rule below says ot
 - Reading what's typed, the keys, the forms, the wording, undo and the saved file are tested, as is
   a comparison of 100 items and 30 suppliers with the largest numbers allowed.
 - What the reason box keeps in sight is tested with up to 30 rivals, on screens of 76 by 18 and up.
+- Generated keys are sent all together and one at a time, and have to give the same result. The built
+  program is also given keys during real searches.
 - Saves and exports are compared with a plain model while the folder is moved, replaced and opened in
   other windows, in generated orders.
 - A saved file is checked when it's opened, and refused if it's damaged or awards more than a stock.

@@ -10,7 +10,8 @@ import ./wording
 
 pub type Notice = info(Text) | warning(Text)
 
-// `problem` is why the form was last refused.
+// `problem` is why the form was last refused. `searching` is only for `view.announce`, since a box
+// that was really open would swallow the keys that are waiting.
 pub type Dialog =
   | form(Form, problem: form.Problem?)
   | removal
@@ -178,7 +179,6 @@ pub fn App.show_proposal(edit self, take found: Proposal) {
     return
   }
 
-  @dialog = none
   if found.is_sure { @inform(found.verdict()) } else { @warn(found.verdict()) }
 }
 

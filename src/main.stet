@@ -82,7 +82,7 @@ fn export(folder: Path, edit app: App) {
 
   // A missing reason is asked for at once, without waiting for the search.
   if app.review.unexplained().first() is some(cell) { return app.ask_before_export(cell) }
-  view.announce(app, "Exporting. This can take up to 10 seconds.")
+  view.announce(app, (edit shown) => shown.inform("Exporting. This can take up to 10 seconds."))
   cheapest = proposal.try_find_unlocked(app.bids())
   page = report.page(app.review, cheapest, Clock.now()) catch _ { panic("no reason is missing") }
   name = storage.save_export(folder, page) catch e { return app.warn("Not exported: {e}") }
@@ -91,8 +91,9 @@ fn export(folder: Path, edit app: App) {
 
 // Takes over the terminal, runs the view until it ends, and then puts the terminal back.
 fn run_on_screen(folder: Path, edit app: App) -> ui.Ending {
-  // With the mouse left to the terminal, figures can be selected and copied.
-  options = ui.Options { uses_mouse: false }
+  // With the mouse left to the terminal, figures can be selected and copied. Keys that wait for a
+  // search arrive together, so Escape and the next one mustn't be read as an Alt key.
+  options = ui.Options { uses_mouse: false, uses_alt: false }
   (ending, received) = terminal.full_screen(time_to_stop, screen => with ScreenIo = screen.io() {
     ui.run(edit app, options, (edit draft, edit provider) => with ui.View = edit provider {
       view.show(edit draft, (edit current) => export(folder, edit current))

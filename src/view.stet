@@ -18,10 +18,6 @@ pub fn show(edit app: App, export: fn(edit App)) {
     app.dialog is none and type_into_cell(edit app, event)
   })
 
-  if app.dialog is some(:searching) and ui.after("search", 1ms) {
-    app.show_proposal(proposal.find(app.bids(), long_search))
-  }
-
   title_line(app)
   ui.canvas((edit frame) => grid.draw(edit frame, app))
   ui.separator()
@@ -37,11 +33,12 @@ pub fn show(edit app: App, export: fn(edit App)) {
   if app.dialog is none { ui.key_help() } else { dialogs.show(edit app) }
 }
 
-// Paints the screen with this message from inside a handler, which can then go on to slow work.
-// Leaving that work to a later frame would let the keys that are already waiting act before it.
-pub fn announce(app: App, message: Str) {
+// Paints the screen, with what `say` adds to it, from inside a handler, which can then go on to
+// slow work. Leaving that work to a later frame would let the keys that are already waiting act
+// before it.
+pub fn announce(app: App, say: fn(edit App)) {
   var shown = copy app, session = ui.Session.new(ScreenIo.size())
-  shown.inform(message)
+  say(edit shown)
   frame = session.render((edit provider) => with ui.View = edit provider {
     show(edit shown, (edit _) => {})
   })
@@ -104,14 +101,16 @@ fn command_keys(edit app: App, export: fn(edit App)) {
   if ui.is_pressed(:char('q'), help: "quit") { ui.quit() }
 }
 
-// A longer search holds up the screen, so it waits for a frame that says so.
+// A longer search holds up the screen, so that says so first.
 fn propose(edit app: App) {
   if app.bids().quoted_cells().is_empty() {
     return app.inform("There are no quotes, so there's nothing to split.")
   }
 
   found = proposal.find(app.bids(), quick_search)
-  if found.is_sure { app.show_proposal(found) } else { app.dialog = :searching }
+  if found.is_sure { return app.show_proposal(found) }
+  announce(app, (edit shown) => { shown.dialog = :searching })
+  app.show_proposal(proposal.find(app.bids(), long_search))
 }
 
 fn title_line(app: App) {

@@ -26,7 +26,7 @@ fn desk_with(take app: App) -> Desk { Desk { app, session: ui.Session.new((80, 2
 
 // Types the keys, and returns the text on the screen.
 fn Desk.press(edit self, keys: Str) -> Text {
-  @session.send_keys(keys)
+  @session.send_keys(keys, uses_alt: false)
   edit app = @app
   @session
     .render((edit provider) => with ui.View = edit provider {
@@ -550,11 +550,14 @@ test "every line of a proposal can be reached, with the costs and the keys in si
   expect seen.join(" ") == expected.join(" ")
 }
 
-// The keys, and then the longer search that follows if the quick one isn't sure.
+// The keys, which lead to a longer search that has to be announced on the terminal.
 fn Desk.press_and_wait(edit self, keys: Str) -> Text {
-  expect @press(keys).contains("Searching")
-  @session.advance(1ms)
-  @press("")
+  ScreenIo.size.answer_next((80, 24))
+  ScreenIo.palette.answer_next(:plain)
+  earlier = ScreenIo.write.calls.size
+  screen = @press(keys)
+  expect ScreenIo.write.calls[earlier].args.text.contains("Searching")
+  screen
 }
 
 test "a search that runs out of time never says cheapest" with Clock = FakeClock { step: 60_000 } {
