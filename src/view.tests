@@ -19,6 +19,7 @@ const page_up = "\x1b[5~"
 const page_down = "\x1b[6~"
 const delete = "\x1b[3~"
 const escape = "\x1b"
+const shift_tab = "\x1b[Z"
 
 type Desk { app: App, session: ui.Session }
 
@@ -60,6 +61,21 @@ test "an award that's refused stays in its cell, and changes nothing" {
   expect desk.press("{typed}\r{down}").contains("{typed}_")
   expect desk.app.notice is some(:warning(_)) and desk.app.cursor == cell(tarpaulins, coast)
   expect not desk.press(escape).contains("{typed}_") and desk.app.bids() == flood()
+}
+
+test "Tab enters an award and goes to the next supplier, and Shift-Tab goes back" {
+  var desk = desk_with(App(four_suppliers()))
+  screen = desk.press("1\t5\r")
+  expect screen.contains(" 1 of 20 packs") and screen.contains(" 5 of 30 packs")
+  expect screen.contains("Full cost 820.00") and screen.contains("short 65 of 100")
+  expect desk.press("{shift_tab}21\t").contains("They have only 20 packs in stock.")
+  expect desk.app.cursor == cell(tarpaulins, 0)
+}
+
+test "in a form, Tab and Shift-Tab only go from field to field" {
+  var desk = desk_with(App(flood()))
+  _ = desk.press("s\t\t{shift_tab}")
+  expect desk.session.focused_name() == "currency" and desk.app.cursor == cell(tarpaulins, coast)
 }
 
 test "Backspace corrects an award, and a paste types one" {
