@@ -240,6 +240,17 @@ test "any keys on any screen can all be undone" (choices: List<u8>, columns: u8,
   expect desk.app.bids() == flood()
 }
 
+test "wherever I am in the grid, Tab is Right and Shift-Tab is Left" (choices: List<u8>) {
+  var tabs = desk_with(App(flood())), arrows = desk_with(App(flood()))
+  for choice in choices.first_items(20) {
+    stroke = strokes[choice % strokes.size]
+    if stroke != "\t" { expect tabs.press(stroke) == arrows.press(stroke) }
+    (tab, arrow) = if choice % 2 == 0 { ("\t", right) } else { (shift_tab, left) }
+    if tabs.app.dialog is none { expect tabs.press(tab) == arrows.press(arrow) }
+    expect tabs.app.bids() == arrows.app.bids() and tabs.app.cursor == arrows.app.cursor
+  }
+}
+
 test "a mark stands beside its own cell's figure" {
   expect screen_after("{right}200\r").contains("! 12.1500 each")
   expect screen_after("{right}200\rrStronger\r").contains("* 12.1500 each")
