@@ -30,6 +30,7 @@ go, and the export is `flood/comparison.html`, to mail or print. The screen need
 | `i`, `s` | Add an item or a supplier. `I` and `S` change the selected one. |
 | Enter | Add or change the quote in this cell. |
 | Digits | Type the packs to award, and then Enter or an arrow. Delete clears them. |
+| Tab, Shift-Tab | In the grid, the same as Right and Left. |
 | `l` | Lock or unlock this award. A locked one is shown in square brackets, as `[60 of 60 packs]`. |
 | `c` | Propose the cheapest split around the locked awards. Enter takes it, and Escape leaves it. |
 | `r` | Write why you passed over a cheaper offer. `!` marks an award that needs this, and `*` one that has it. If the rivals don't all fit in the box, Page Down and Page Up show the rest. |

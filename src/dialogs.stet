@@ -14,7 +14,7 @@ const reason_rows = 5
 const scroll_bar_width = 2
 
 const keys: [(Str, Str)] = [
-  ("Arrows", "move around the grid"),
+  ("Arrows", "move around the grid, where Tab is Right and Shift-Tab is Left"),
   ("0 to 9", "type the packs to award, and then Enter or an arrow"),
   ("Delete", "clear the award"),
   ("Enter", "add or change the quote in this cell"),

@@ -64,8 +64,8 @@ fn type_into_cell(edit app: App, event: tui.Event) -> Bool {
 fn moving_keys(edit app: App) {
   if ui.is_pressed(:up) { app.move(-1, 0) }
   if ui.is_pressed(:down) { app.move(1, 0) }
-  if ui.is_pressed(:left) { app.move(0, -1) }
-  if ui.is_pressed(:right) { app.move(0, 1) }
+  if ui.is_pressed(:left) or ui.is_pressed(:tab, mods: :shift) { app.move(0, -1) }
+  if ui.is_pressed(:right) or ui.is_pressed(:tab) { app.move(0, 1) }
 }
 
 fn typing_keys(edit app: App) {

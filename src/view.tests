@@ -141,7 +141,9 @@ test "a later arrival day takes an award out of the need" {
 
 test "the help fits the screen" {
   screen = screen_after("?")
-  expect screen.contains("Arrows") and screen.contains("close")
+  expect screen.contains("Arrows")
+    and screen.contains("Shift-Tab is Left")
+    and screen.contains("close")
   expect screen.contains("c       propose the cheapest split")
   expect screen.contains("l       lock or unlock") and screen.contains("a locked award")
 }
