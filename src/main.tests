@@ -393,6 +393,48 @@ test "an export that can't be written says so" with scenarios {
   })
 }
 
+// The page can't be written while a folder has its name.
+fn block_export() {
+  scenarios.remove_file(exported_file)
+  scenarios.main_host().run_function(() => io.make_folders(exported_file))
+}
+
+fn unblock_export() {
+  scenarios.main_host().run_function(() => io.remove(exported_file))
+}
+
+const not_exported = `Not exported: "flood/comparison.html": it's a folder`
+
+fn printed_at_end(program: HostProcess) -> Text {
+  program.terminal_output().cut_text(leave_full_screen).1 else panic("the screen wasn't closed")
+}
+
+test "a failed export stays on the screen until one succeeds" with scenarios {
+  scenarios.run(main, autostart: false, () => {
+    program = start_on_four_suppliers()
+    block_export()
+    press(program, "x{down}", "48 bars for 24.00 USD")
+    expect screen(program).contains(not_exported)
+    press(program, "{right}{right}", "24 bars for 13.00 USD")
+    expect screen(program).contains(not_exported)
+
+    unblock_export()
+    press(program, "x", "Exported to")
+    expect not screen(program).contains("Not exported")
+    program.type_text("q")
+    expect program.wait_for_exit(1s) == 0
+  })
+}
+
+test "q after a failed export prints its cause, and gives exit code 1" with scenarios {
+  scenarios.run(main, autostart: false, () => {
+    program = start_on_four_suppliers()
+    block_export()
+    program.type_text("xq")
+    expect program.wait_for_exit(1s) == 1 and printed_at_end(program).contains(not_exported)
+  })
+}
+
 test "an undo is saved like any other change" with scenarios {
   scenarios.run(main, autostart: false, () => {
     program = start_on_flood()

@@ -1,8 +1,9 @@
 #!/usr/bin/env python3
 """Presses keys while the built program searches, and checks that they act as if I'd waited."""
+import json
 import os
 
-from window import ENTER, ESCAPE, run_cases
+from window import DOWN, ENTER, ESCAPE, run_cases
 
 
 def awards_in_first_cell(window, keys, packs):
@@ -29,9 +30,37 @@ def takes_the_proposal(window):
             assert "Need met by day 5" in page.read()
 
 
+def keeps_a_failed_export_in_sight(window):
+    os.mkdir(window.page)
+    window.press("x", DOWN, apart=1)
+    window.wait_until(lambda: "Exporting" in window.screen())
+    window.wait_until(lambda: "Exporting" not in window.screen())
+    window.press(DOWN, DOWN, "l")
+    window.wait_for("[0 of")
+    assert "Not exported" in window.screen()
+    with open(f"{window.folder}/bids.json") as file:
+        assert json.load(file)["suppliers"][0]["offers"][3]["is_locked"]
+
+    os.rmdir(window.page)
+    window.press("x")
+    window.wait_for("Exported to")
+    assert "Not exported" not in window.screen()
+    window.press("q")
+    assert window.end() == (0, "")
+
+
+def prints_a_failed_export(window):
+    os.mkdir(window.page)
+    window.press("x", "q", apart=1)
+    code, printed = window.end()
+    assert code == 1 and "Not exported" in printed and "folder" in printed, (code, printed)
+
+
 if __name__ == "__main__":
     run_cases(
         (takes_the_proposal,),
+        (keeps_a_failed_export_in_sight,),
+        (prints_a_failed_export,),
         (awards_in_first_cell, ["x", "50", ESCAPE, "60", ENTER], 60),
         (awards_in_first_cell, ["x", ESCAPE, "12", ENTER], 12),
         (awards_in_first_cell, ["c", ESCAPE, "12", ENTER], 12),
