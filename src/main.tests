@@ -5,6 +5,7 @@ import io
 import json
 import random
 import sim
+import unix
 import extra/tui
 import server/scenarios { HostProcess, becomes_true, read_file, start_command, write_file }
 import ./comparison { Comparison }
@@ -395,7 +396,7 @@ test "an export that can't be written says so" with scenarios {
 
 // The page can't be written while a folder has its name.
 fn block_export() {
-  scenarios.remove_file(exported_file)
+  unblock_export()
   scenarios.main_host().run_function(() => io.make_folders(exported_file))
 }
 
@@ -633,6 +634,41 @@ test "any keys that pile up act as they do one at a time" (seed: u64) with scena
   keys = List.filled_by(16, _ => choices[rng.below(choices.size)])
   scenarios.run(hurried_main, autostart: false, () => {
     expect outcome(keys, 0s) == outcome(keys, 200ms)
+  })
+}
+
+test "whatever I press and however it ends, I'm told just if the last export failed" (seed: u64)
+    with scenarios {
+  set_time_limit(120s)
+  scenarios.run(main, autostart: false, () => {
+    program = start_on_four_suppliers()
+    choices = single_keys.split(' ').filter(key => key != "x")
+    var rng = random.new(seed), has_failed = false
+    for _ in 0..6 {
+      (is_exporting, is_blocked) = (rng.below(2) == 0, rng.below(2) == 0)
+      if is_blocked { block_export() } else { unblock_export() }
+      if is_exporting { program.type_text("x") }
+      scenarios.wait(100ms)
+      if is_exporting and not screen(program).contains("needs a reason first") {
+        has_failed = is_blocked
+      }
+
+      for _ in 0..rng.below(4) { program.type_text(choices[rng.below(choices.size)]) }
+      program.type_text("\x1b")
+      scenarios.wait(100ms)
+      expect screen(program).contains(not_exported) == has_failed
+    }
+
+    (key, signal, code): (Str, unix.SignalKind?, Int) = match rng.below(4) {
+      0 => ("q", none, if has_failed { 1 } else { 0 })
+      1 => ("\x03", none, 130)
+      2 => ("", :term, 143)
+      else => ("", :hup, 129)
+    }
+
+    if signal is some(kind) { program.signal(kind) } else { program.type_text(key) }
+    expect program.wait_for_exit(1s) == code
+    expect printed_at_end(program).contains(not_exported) == has_failed
   })
 }
 
