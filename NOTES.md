@@ -26,6 +26,7 @@
     and the full cost on the same page.
 14. A window never overwrites a comparison that it hasn't read or saved itself.
 15. Keys that I press during a search give the same result as if I'd waited for it.
+16. However the program is asked to stop, I'm told if the last export failed.
 
 ## Other rules
 - Days count from the order. Goods that arrive on the deadline's day are in time. Late goods can be
@@ -58,6 +59,8 @@
 - A missing reason stops an export before any search. Otherwise the screen says that it's exporting
   until the page is written.
 - A shortfall doesn't stop the export, which shows it. Each export replaces the last.
+- A failed export stands through an x that only asks for a reason. It isn't tried again by itself,
+  and Ctrl-C or a signal keeps its usual exit code.
 - A stock can't be lowered below its award: the award has to be reduced first.
 - Changing a rate changes it for every supplier in that currency. Changing a supplier's currency
   keeps the numbers in their quotes. The comparison's own is fixed once there's a supplier.

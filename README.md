@@ -50,7 +50,10 @@ the folder alone, and "NOT SAVED" or "Not exported" says why. Nothing is merged.
 tried again, so putting the folder or the file back mends it. Work that still can't be saved at the
 end is printed, and can be kept as the bids.json of another folder.
 
-The check comes just before the write, so **a change that another program makes at the very moment
+"Not exported" and its cause stay on the screen until an export succeeds. If the program ends first,
+they're printed, and `q` gives exit code 1. A missing reason isn't such a failure.
+
+The folder is checked just before each write, so **a change that another program makes at the very moment
 of a save or an export can be missed,** and its file overwritten.
 
 ## The cheapest split
@@ -145,7 +148,8 @@ on the screen and the page, are only tested,** except where a rule below says ot
   unlocked stock could supply in time is checked on every call. **That it's the cheapest is only
   tested,** both for `c` and in the export.
 - **Exporting** changes no award, lock or reason, and adds nothing to undo. Unless a reason is
-  missing, the program tries to write the page. That it tells you if it can't is only tested.
+  missing, the program tries to write the page. A failure is recorded, and only writing the page
+  clears it. Showing it, printing it at the end and the exit code are only tested.
 - **The export's cheapest split** is looked for in the same comparison, with just the locks taken
   off. If one is found that differs from your awards, the line gives its full cost, and exactly how
   much less or more that is than your awards' full cost. That a split is found at all, that the full

@@ -33,10 +33,17 @@ pub type App {
   pub dialog: Dialog? = none,
   pub readonly is_unsaved: Bool = false,
   pub save_problem: Text? = none,
+  // Why the last try at writing the page failed.
+  pub readonly export_problem: Text? = none,
 }
   // Every change to the comparison leaves it due to be saved, and it stays so until it has been.
   claim every method except [note_saved] {
     if old @is_unsaved or @review.bids != old @review.bids { @is_unsaved }
+  }
+
+  // A failed export stands, whatever else is done, until the next try at writing the page.
+  claim every method except [note_exported, note_not_exported] {
+    @export_problem == old @export_problem
   }
 
 pub fn App.new(take bids: Comparison) -> App { App { review: Frozen.of(Review(bids)) } }
@@ -61,6 +68,13 @@ pub fn App.note_saved(edit self) {
 
   (@is_unsaved, @save_problem) = (false, none)
 }
+
+pub fn App.note_exported(edit self, name: Str) {
+  @export_problem = none
+  @inform("Exported to {name}")
+}
+
+pub fn App.note_not_exported(edit self, take cause: Text) { @export_problem = cause }
 
 pub fn App.inform(edit self, message: Str) { @notice = :info(message) }
 pub fn App.warn(edit self, message: Str) { @notice = :warning(message) }

@@ -4,6 +4,7 @@
 import cli
 import io
 import screen_io { ScreenIo }
+import system
 import terminal
 import extra/term_ui as ui
 import ./app { App }
@@ -24,6 +25,7 @@ const time_to_stop = 5s
 const retry_interval = 200ms
 
 claim never uses App.note_saved except [autosave]
+claim never uses App.note_exported except [export]
 claim never uses storage.save_export except [export]
 
 claim never uses files except [
@@ -77,6 +79,13 @@ fn export(folder: Path, edit app: App) {
     proposal.try_find_unlocked never called and storage.save_export never called
   }
 
+  // A failure is recorded, and only a page that's written clears it.
+  claim if storage.save_export called {
+    (app.export_problem is none) == (storage.save_export returned _)
+  } else {
+    app.export_problem == (old app).export_problem
+  }
+
   // No award, lock or reason changes, and there's nothing more to undo.
   claim app.bids() == (old app).bids() and app.past == (old app).past
 
@@ -85,8 +94,8 @@ fn export(folder: Path, edit app: App) {
   view.announce(app, (edit shown) => shown.inform("Exporting. This can take up to 10 seconds."))
   cheapest = proposal.try_find_unlocked(app.bids())
   page = report.page(app.review, cheapest, Clock.now()) catch _ { panic("no reason is missing") }
-  name = storage.save_export(folder, page) catch e { return app.warn("Not exported: {e}") }
-  app.inform("Exported to {name}")
+  name = storage.save_export(folder, page) catch e { return app.note_not_exported("{e}") }
+  app.note_exported(name)
 }
 
 // Takes over the terminal, runs the view until it ends, and then puts the terminal back.
@@ -108,30 +117,42 @@ fn run_on_screen(folder: Path, edit app: App) -> ui.Ending {
   ending
 }
 
-fn run(folder: Path) -> ui.Ending {
-  var app = if storage.load(folder) is some(saved) { App(saved) } else { App.first_run() }
-  ending = run_on_screen(folder, edit app)
+// Makes the last save, and prints whatever the screen was still warning of. Returns false if
+// there's work that couldn't be saved.
+fn finish(folder: Path, app: App) -> Bool {
+  var is_saved = true
   if app.is_unsaved {
     storage.save(folder, app.bids()) catch e {
       Console.print(storage.contents(app.bids()))
-      fail Unusable { message: "can't save bids.json, so it's printed above: {e}" }
+      Log.line("bids: can't save bids.json, so it's printed above: {e}")
+      is_saved = false
     }
   }
 
-  ending
+  if app.export_problem is some(problem) {
+    Log.line("bids: Not exported: {system.unquoted_line(problem)}")
+  }
+
+  is_saved
+}
+
+// Returns the exit code.
+fn run(folder: Path) -> u8 {
+  var app = if storage.load(folder) is some(saved) { App(saved) } else { App.first_run() }
+  ending = run_on_screen(folder, edit app)
+  if not finish(folder, app) { return 1 }
+  match ending {
+    :quit => if app.export_problem is none { 0 } else { 1 }
+    :interrupted => 130  // as a shell reports Ctrl-C
+  }
 }
 
 fn main() -> u8 {
   options = cli.read<Options>("bids") catch e { return cli.report(e) }
   folder = options.folder.path()
-  ending = {
+  {
     with storage.Window = storage.claim_folder(folder) { run(folder) }
   } catch e {
-    return io.report(1, "bids: {e.message}")
-  }
-
-  match ending {
-    :quit => 0
-    :interrupted => 130  // as a shell reports Ctrl-C
+    io.report(1, "bids: {e.message}")
   }
 }

@@ -27,6 +27,7 @@ pub fn show(edit app: App, export: fn(edit App)) {
 
   summary_line(app)
   if app.save_problem is some(problem) { ui.text("NOT SAVED: {problem}", style: bad) }
+  if app.export_problem is some(problem) { ui.text("Not exported: {problem}", style: bad) }
   notice_line(app)
   moving_keys(edit app)
   if app.typed.is_empty() { command_keys(edit app, export) } else { typing_keys(edit app) }
