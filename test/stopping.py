@@ -1,6 +1,7 @@
 #!/usr/bin/env python3
 """Stops the built program during a search, and checks that no work is lost."""
 import os
+import random
 import signal
 
 from window import ENTER, Window, awards_in, run_cases
@@ -8,13 +9,13 @@ from window import ENTER, Window, awards_in, run_cases
 MINE = {(0, 0): 50}
 
 
-def search_with_unsaved_work(window, key):
+def search_with_unsaved_work(window, keys, seconds=0.5):
     os.rename(window.folder, f"{window.folder}-moved")
     window.press("50", ENTER, "r")
     window.wait_for("Why Supplier 1")
     window.press("Closer", ENTER)
     window.wait_for("NOT SAVED")
-    window.press(key, apart=0.5)
+    window.press(keys, apart=seconds)
 
 
 def prints_at_a_signal(window, key):
@@ -37,5 +38,40 @@ def saves_when_the_terminal_closes(window, key):
         again.program.kill()
 
 
+def loses_nothing(window, keys, seconds, stop, is_folder_back):
+    """The search is cut short, so there's no proposal for an Enter to take, and no page to write."""
+    with open(window.page, "w") as page:
+        page.write("the old page")
+
+    search_with_unsaved_work(window, keys, seconds)
+    if is_folder_back:
+        os.rename(f"{window.folder}-moved", window.folder)
+
+    window.program.send_signal(stop)
+    code, printed = window.end()
+    assert code == -stop and "grace" not in printed, (code, printed[-500:])
+    assert ("Not exported" in printed) == keys.startswith("x"), printed[-500:]
+    if is_folder_back:
+        with open(window.page) as page:
+            assert window.awards() == MINE and page.read() == "the old page"
+    else:
+        assert awards_in(printed.splitlines()[0]) == MINE
+
+
+def drawn_cases():
+    """The keys of each arrive together, so the later ones are waiting when the signal comes."""
+    draw = random.Random(1)
+    for keys in ["c", "x", f"c{ENTER}", f"xc{ENTER}", "x" * 60, "c" * 60]:
+        for is_folder_back in (False, True):
+            stop = draw.choice([signal.SIGTERM, signal.SIGINT, signal.SIGHUP])
+            yield loses_nothing, keys, draw.uniform(0.2, 1.5), stop, is_folder_back
+
+
 if __name__ == "__main__":
-    run_cases(*((case, key) for case in (prints_at_a_signal, saves_when_the_terminal_closes) for key in "cx"))
+    run_cases(
+        (prints_at_a_signal, "c"),
+        (prints_at_a_signal, "x"),
+        (saves_when_the_terminal_closes, "c"),
+        (saves_when_the_terminal_closes, "x"),
+        *drawn_cases(),
+    )

@@ -8,6 +8,7 @@ import random
 import re
 import select
 import shutil
+import signal
 import struct
 import subprocess
 import termios
@@ -30,17 +31,22 @@ def awards_in(contents):
     }
 
 
+def act_as_a_shell():
+    """Closing the terminal then sends a hangup, and no signal is ignored because this script's is."""
+    os.setsid()
+    fcntl.ioctl(0, termios.TIOCSCTTY, 0)
+    for each in (signal.SIGTERM, signal.SIGINT, signal.SIGHUP):
+        signal.signal(each, signal.SIG_DFL)
+
+
 class Window:
     def __init__(self, folder):
         self.folder, self.page, self.output = folder, f"{folder}/comparison.html", b""
         self.keyboard, terminal = pty.openpty()
         fcntl.ioctl(terminal, termios.TIOCSWINSZ, struct.pack("4H", ROWS, COLUMNS, 0, 0))
-
-        # It's the program's controlling terminal, so closing it sends a hangup.
         self.program = subprocess.Popen(
             [os.environ["PROGRAM"], folder],
-            stdin=terminal, stdout=terminal, stderr=terminal, start_new_session=True,
-            preexec_fn=lambda: fcntl.ioctl(0, termios.TIOCSCTTY, 0),
+            stdin=terminal, stdout=terminal, stderr=terminal, preexec_fn=act_as_a_shell,
         )
         os.close(terminal)
 
