@@ -4,6 +4,11 @@
 - What should the export's line say when the search isn't sure, as it may not be beyond 10 items by 8
   suppliers? The ticket's words always say "cheapest", which rule 11 forbids there. For now the line
   says "best split found" instead, and ends with "A cheaper split may exist."
+- Should a window print its comparison at the end if bids.json was replaced, but I've changed nothing
+  since my last save? For now it doesn't, since no save is due.
+- Should a signal also cut short the look for cheaper offers that follows each change? It takes over
+  five seconds only with very many discounts in a large comparison, which an earlier review left to
+  the owner. For now it doesn't, so rule 16 fails there for work that's not yet saved.
 
 ## Rules that must always hold
 1. I can only award whole packs, and never more than the supplier has in stock.
@@ -26,7 +31,8 @@
     and the full cost on the same page.
 14. A window never overwrites a comparison that it hasn't read or saved itself.
 15. Keys that I press during a search give the same result as if I'd waited for it.
-16. However the program is asked to stop, I'm told if the last export failed.
+16. However the program is asked to stop, my work is saved or printed, and I'm told if the last
+    export failed.
 
 ## Other rules
 - Days count from the order. Goods that arrive on the deadline's day are in time. Late goods can be
@@ -61,6 +67,8 @@
 - A shortfall doesn't stop the export, which shows it. Each export replaces the last.
 - A failed export stands through an x that only asks for a reason. It isn't tried again by itself,
   and Ctrl-C or a signal keeps its usual exit code.
+- A signal during a search drops the keys that were waiting for it. An export that it stops counts
+  as failed.
 - A stock can't be lowered below its award: the award has to be reduced first.
 - Changing a rate changes it for every supplier in that currency. Changing a supplier's currency
   keeps the numbers in their quotes. The comparison's own is fixed once there's a supplier.

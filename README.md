@@ -53,6 +53,12 @@ end is printed, and can be kept as the bids.json of another folder.
 "Not exported" and its cause stay on the screen until an export succeeds. If the program ends first,
 they're printed, and `q` gives exit code 1. A missing reason isn't such a failure.
 
+Quitting, Ctrl-C, a signal and a closed terminal all lead to that last save and printing, though a
+closed terminal can't show it. A signal cuts short the search of `c` or `x`, and an export that's
+stopped leaves the old page or the whole new one. It doesn't cut short the look for cheaper offers
+after a change. In a large comparison with very many discounts a quote, that can outlast the five
+seconds that the program has to stop.
+
 The folder is checked just before each write, so **a change that another program makes at the very moment
 of a save or an export can be missed,** and its file overwritten.
 
@@ -157,8 +163,9 @@ on the screen and the page, are only tested,** except where a rule below says ot
   line, including "These awards are the cheapest split", are only tested.
 - **Names.** No change gives two items or two suppliers one name, and no saved file opens with that.
 - **Saving.** A change counts as unsaved until a save of it succeeds, and a failed save is recorded.
-  A file that can't be read isn't taken for a missing one. That a change is saved before it's shown,
-  that you're told of a failure, the later tries and the last save on quitting are only tested.
+  A file that can't be read isn't taken for a missing one. Once the screen has closed, unsaved work
+  is saved or printed. That a change is saved before it's shown, that you're told of a failure, the
+  later tries, and that a signal closes the screen in time are only tested.
 - **Other comparisons.** Nothing is saved or exported unless bids.json was found to be missing, or
   among the versions that this window counts as its own. Which versions those are, and that no other
   window has the folder, are only tested.
@@ -178,7 +185,7 @@ on the screen and the page, are only tested,** except where a rule below says ot
   a comparison of 100 items and 30 suppliers with the largest numbers allowed.
 - What the reason box keeps in sight is tested with up to 30 rivals, on screens of 76 by 18 and up.
 - Generated keys are sent all together and one at a time, and have to give the same result. The built
-  program is also given keys during real searches.
+  program is also given keys and signals during real searches.
 - Saves and exports are compared with a plain model while the folder is moved, replaced and opened in
   other windows, in generated orders.
 - A saved file is checked when it's opened, and refused if it's damaged or awards more than a stock.

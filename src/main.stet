@@ -5,6 +5,7 @@ import cli
 import io
 import screen_io { ScreenIo }
 import system
+import tasks
 import terminal
 import extra/term_ui as ui
 import ./app { App }
@@ -94,7 +95,12 @@ fn export(folder: Path, edit app: App) {
   view.announce(app, (edit shown) => shown.inform("Exporting. This can take up to 10 seconds."))
   cheapest = proposal.try_find_unlocked(app.bids())
   page = report.page(app.review, cheapest, Clock.now()) catch _ { panic("no reason is missing") }
-  name = storage.save_export(folder, page) catch e { return app.note_not_exported("{e}") }
+  name = storage.save_export(folder, page) catch e {
+    return app.note_not_exported(
+      if tasks.is_canceled() { "the program was stopped" } else { "{e}" }
+    )
+  }
+
   app.note_exported(name)
 }
 
@@ -120,6 +126,11 @@ fn run_on_screen(folder: Path, edit app: App) -> ui.Ending {
 // Makes the last save, and prints whatever the screen was still warning of. Returns false if
 // there's work that couldn't be saved.
 fn finish(folder: Path, app: App) -> Bool {
+  claim if app.is_unsaved {
+    (last storage.save(_, saved) returned _ and saved == app.bids())
+      or (any Console.print(printed) returned _ { printed == storage.contents(app.bids()) })
+  }
+
   var is_saved = true
   if app.is_unsaved {
     storage.save(folder, app.bids()) catch e {
@@ -138,8 +149,16 @@ fn finish(folder: Path, app: App) -> Bool {
 
 // Returns the exit code.
 fn run(folder: Path) -> u8 {
+  // However the screen ends, even by failing, the last save follows.
+  claim after run_on_screen(_, _) returned _ { finish called }
+  claim after run_on_screen(_, _) failed _ { finish called }
+
   var app = if storage.load(folder) is some(saved) { App(saved) } else { App.first_run() }
-  ending = run_on_screen(folder, edit app)
+  ending = run_on_screen(folder, edit app) catch e {
+    _ = finish(folder, app)
+    fail e
+  }
+
   if not finish(folder, app) { return 1 }
   match ending {
     :quit => if app.export_problem is none { 0 } else { 1 }

@@ -1,4 +1,5 @@
 // The cheapest split around the locked awards, as a change that the officer can take or leave.
+import cores
 import tasks
 import ./comparison { Cell, Comparison }
 import ./market { Market, Order }
@@ -37,8 +38,9 @@ pub fn find(bids: Comparison, time: Duration) -> Proposal {
   (split, is_sure) = by_search(bids, left, time)
   if is_sure or not tables.can_solve(left) { return Proposal(bids, split, is_sure) }
 
-  // The tables are exact, so they leave no move to take.
-  Proposal(bids, better_of(bids, tables.solve(left).orders), true)
+  // The tables are exact, so they leave no move to take. Only a signal stops them.
+  exact = cores.compute(() => tables.solve(left)) else return Proposal(bids, split, false)
+  Proposal(bids, better_of(bids, exact.orders), true)
 }
 
 // Like `find_unlocked`, but it's none if the search fails, so that an export can go on without it.
@@ -58,7 +60,11 @@ pub fn find_unlocked(bids: Comparison) -> Proposal {
   unlocked = without_locks(bids)
   quick = find(unlocked, quick_search)
   time_left = deadline - Clock.monotonic()
-  if quick.is_sure or time_left <= 0s { quick } else { find(unlocked, time_left) }
+  if quick.is_sure or time_left <= 0s or tasks.is_canceled() {
+    quick
+  } else {
+    find(unlocked, time_left)
+  }
 }
 
 fn without_locks(bids: Comparison) -> Comparison {

@@ -3,6 +3,7 @@
 //
 // Once the suppliers are chosen, each demand can be covered by itself. So this looks for a good set
 // of suppliers, and then rules out the other sets by branch and bound.
+import tasks
 import ./covers { Catalog, Cover }
 import ./market { Cost, Found, Market }
 
@@ -49,7 +50,13 @@ fn Problem.no_choices(self) -> List<Choice> {
   @charges.map(charge => if charge == 0 { Choice.paid } else { :undecided })
 }
 
-fn Problem.is_late(self) -> Bool { Clock.monotonic() >= @deadline }
+// A signal to stop counts as the time running out. It's only noticed at a wait, so this yields, but
+// not once it has been noticed: a canceled task that keeps yielding is killed.
+pub fn is_time_up(deadline: MonotonicTime) -> Bool {
+  tasks.is_canceled() or not tasks.yield_now() or Clock.monotonic() >= deadline
+}
+
+fn Problem.is_late(self) -> Bool { is_time_up(@deadline) }
 
 // Once the time is up, this takes the first cover that comes to hand.
 fn Problem.cover(self, demand: Size, is_allowed: [Bool]) -> Cover? {

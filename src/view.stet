@@ -1,5 +1,6 @@
 // What the screen shows, and what each key does.
 import screen_io { ScreenIo }
+import tasks
 import extra/term_ui as ui
 import extra/tui
 import ./app { App }
@@ -93,13 +94,27 @@ fn command_keys(edit app: App, export: fn(edit App)) {
   if ui.is_pressed(:char('S')) { app.open(form.for_supplier(app.bids(), app.cursor.supplier)) }
   if ui.is_pressed(:char('t')) { app.open(form.for_heading(app.bids().heading)) }
   if ui.is_pressed(:char('l')) { app.toggle_lock() }
-  if ui.is_pressed(:char('c')) { propose(edit app) }
+  if ui.is_pressed(:char('c')) {
+    propose(edit app)
+    quit_if_stopped()
+  }
+
   if ui.is_pressed(:char('r'), help: "reason") { app.ask_for_reason() }
-  if ui.is_pressed(:char('x'), help: "export") { export(edit app) }
+  if ui.is_pressed(:char('x'), help: "export") {
+    export(edit app)
+    quit_if_stopped()
+  }
+
   if ui.is_pressed(:char('d')) { app.dialog = :removal }
   if ui.is_pressed(:char('u'), help: "undo") { app.undo() }
   if ui.is_pressed(:char('?'), help: "help") { app.dialog = :help }
   if ui.is_pressed(:char('q'), help: "quit") { ui.quit() }
+}
+
+// After a signal, the keys that were waiting for a search are dropped. An Enter would otherwise
+// take a proposal that was cut short, and more searches would use up the time for the last save.
+fn quit_if_stopped() {
+  if tasks.is_canceled() { ui.quit() }
 }
 
 // A longer search holds up the screen, so that says so first.
@@ -108,10 +123,13 @@ fn propose(edit app: App) {
     return app.inform("There are no quotes, so there's nothing to split.")
   }
 
-  found = proposal.find(app.bids(), quick_search)
-  if found.is_sure { return app.show_proposal(found) }
-  announce(app, (edit shown) => { shown.dialog = :searching })
-  app.show_proposal(proposal.find(app.bids(), long_search))
+  var found = proposal.find(app.bids(), quick_search)
+  if not found.is_sure and not tasks.is_canceled() {
+    announce(app, (edit shown) => { shown.dialog = :searching })
+    found = proposal.find(app.bids(), long_search)
+  }
+
+  app.show_proposal(found)
 }
 
 fn title_line(app: App) {
