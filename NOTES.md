@@ -1,9 +1,6 @@
 # Notes
 
 ## Open questions
-- What should the export's line say when the search isn't sure, as it may not be beyond 10 items by 8
-  suppliers? The ticket's words always say "cheapest", which rule 11 forbids there. For now the line
-  says "best split found" instead, and ends with "A cheaper split may exist."
 - Should a window print its comparison at the end if bids.json was replaced, but I've changed nothing
   since my last save? For now it doesn't, since no save is due.
 - Should a signal also cut short the look for cheaper offers that follows each change? It takes over
@@ -17,7 +14,8 @@
 4. An award is priced by the packs that it has now. If I split or reduce it, it loses any discount
    that it no longer earns.
 5. Wherever moving packs to one qualifying rival would really lower the full cost, the export has my
-   reason. Rounding may hide a cent for each award in a move.
+   reason. Rounding may hide a cent for each award in a move. A surplus of a whole pack or more counts
+   as ordered on purpose, so a saving that depends on ordering less of it needs no reason.
 6. What I've entered is saved, or I'm told that it isn't.
 7. Every move that's shown can be made, saves exactly what it says, and adds to no shortfall.
 8. I'm never asked for a reason over a saving that's only rounding.
