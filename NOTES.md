@@ -1,8 +1,8 @@
 # Notes
 
 ## Open questions
-- Should a window print its comparison at the end if bids.json was replaced, but I've changed nothing
-  since my last save? For now it doesn't, since no save is due.
+- Should a window print its comparison at the end if bids.json was replaced or deleted, but I've
+  changed nothing since my last save? For now it doesn't, since no save is due.
 - Should a signal also cut short the look for cheaper offers that follows each change? It takes over
   five seconds only with very many discounts in a large comparison, which an earlier review left to
   the owner. For now it doesn't, so rule 16 fails there for work that's not yet saved.
@@ -14,8 +14,8 @@
 4. An award is priced by the packs that it has now. If I split or reduce it, it loses any discount
    that it no longer earns.
 5. Wherever moving packs to one qualifying rival would really lower the full cost, the export has my
-   reason. Rounding may hide a cent for each award in a move. A surplus of a whole pack or more counts
-   as ordered on purpose, so a saving that depends on ordering less of it needs no reason.
+   reason. Rounding may hide a cent for each award in a move. A surplus of a whole pack or more
+   counts as ordered on purpose, so a saving that depends on ordering less of it needs no reason.
 6. What I've entered is saved, or I'm told that it isn't.
 7. Every move that's shown can be made, saves exactly what it says, and adds to no shortfall.
 8. I'm never asked for a reason over a saving that's only rounding.
@@ -79,5 +79,5 @@
   shown and tried again, and work that still can't be saved at the end is printed, with exit code 1.
 - A window that saves or exports in another folder of the same name has that one open from then on,
   and lets go of the one that it had.
-- A change to bids.json is only noticed at my next change or export. It's compared byte for byte, and
-  what this window wrote in a save that then failed counts as its own.
+- A change to bids.json is only noticed at my next change or export. It's compared byte for byte,
+  and what this window wrote in a save that then failed counts as its own.

@@ -59,8 +59,8 @@ stopped leaves the old page or the whole new one. It doesn't cut short the look 
 after a change. In a large comparison with very many discounts a quote, that can outlast the five
 seconds that the program has to stop.
 
-The folder is checked just before each write, so **a change that another program makes at the very moment
-of a save or an export can be missed,** and its file overwritten.
+The folder is checked just before each write, so **a change that another program makes at the very
+moment of a save or an export can be missed,** and its file overwritten.
 
 ## The cheapest split
 `c` finds the lowest full cost over all items together. Locked awards stay as they are, so one
@@ -96,8 +96,8 @@ The screen says "Exporting" until then.
 
 ### Keys during a search
 Keys that you press while `c` or `x` searches act afterwards, once each and in order. So that Escape
-does too, Alt with a key counts as Escape and then that key, at any time. Alt-Enter therefore cancels
-a form: Ctrl-J starts a new line in a reason.
+does too, Alt with a key counts as Escape and then that key, at any time. Alt-Enter therefore
+cancels a form, so use Ctrl-J for a new line in a reason.
 
 **One limit remains.** A terminal's own codes, such as those for the arrows, begin with Escape and
 then `[`, `O`, `P`, `]` or `_`. If you type one of those five straight after Escape during a search,
@@ -163,9 +163,10 @@ on the screen and the page, are only tested,** except where a rule below says ot
   line, including "These awards are the cheapest split", are only tested.
 - **Names.** No change gives two items or two suppliers one name, and no saved file opens with that.
 - **Saving.** A change counts as unsaved until a save of it succeeds, and a failed save is recorded.
-  A file that can't be read isn't taken for a missing one. Once the screen has closed, unsaved work
-  is saved or printed. That a change is saved before it's shown, that you're told of a failure, the
-  later tries, and that a signal closes the screen in time are only tested.
+  A file that can't be read isn't taken for a missing one. However the screen closes, a last
+  step follows, which saves or prints any unsaved work that it's given. That it's given your latest
+  work, that a signal closes the screen in time, that a change is saved before it's shown, that
+  you're told of a failure, and the later tries are only tested.
 - **Other comparisons.** Nothing is saved or exported unless bids.json was found to be missing, or
   among the versions that this window counts as its own. Which versions those are, and that no other
   window has the folder, are only tested.
@@ -184,10 +185,10 @@ on the screen and the page, are only tested,** except where a rule below says ot
 - Reading what's typed, the keys, the forms, the wording, undo and the saved file are tested, as is
   a comparison of 100 items and 30 suppliers with the largest numbers allowed.
 - What the reason box keeps in sight is tested with up to 30 rivals, on screens of 76 by 18 and up.
-- Generated keys are sent all together and one at a time, and have to give the same result. The built
-  program is also given keys and signals during real searches.
-- Saves and exports are compared with a plain model while the folder is moved, replaced and opened in
-  other windows, in generated orders.
+- Generated keys are sent all together and one at a time, and have to give the same result. The
+  built program is also given keys and signals during real searches.
+- Saves and exports are compared with a plain model while the folder is moved, replaced and opened
+  in other windows, in generated orders.
 - A saved file is checked when it's opened, and refused if it's damaged or awards more than a stock.
 
 NOTES.md has the open questions, and the smaller rules.
