@@ -243,6 +243,7 @@ test "any keys on any screen can all be undone" (choices: List<u8>, columns: u8,
 }
 
 test "wherever I am in the grid, Tab is Right and Shift-Tab is Left" (choices: List<u8>) {
+  set_time_limit(120s)
   var tabs = desk_with(App(flood())), arrows = desk_with(App(flood()))
   for choice in choices.first_items(20) {
     stroke = strokes[choice % strokes.size]

@@ -3,6 +3,7 @@
 import os
 import random
 import signal
+import time
 
 from window import ENTER, Window, awards_in, run_cases
 
@@ -14,8 +15,12 @@ def search_with_unsaved_work(window, keys, seconds=0.5):
     window.press("50", ENTER, "r")
     window.wait_for("Why Supplier 1")
     window.press("Closer", ENTER)
-    window.wait_for("NOT SAVED")
-    window.press(keys, apart=seconds)
+    window.wait_for("Reason   Closer")
+    assert "NOT SAVED" in window.screen()
+    window.press(keys, apart=0)
+    if keys.startswith("x"):
+        window.wait_for("Exporting")
+    time.sleep(seconds)
 
 
 def prints_at_a_signal(window, key):

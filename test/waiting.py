@@ -32,8 +32,9 @@ def takes_the_proposal(window):
 
 def keeps_a_failed_export_in_sight(window):
     os.mkdir(window.page)
-    window.press("x", DOWN, apart=1)
-    window.wait_until(lambda: "Exporting" in window.screen())
+    window.press("x", apart=1)
+    window.wait_for("Exporting")
+    window.press(DOWN)
     window.wait_until(lambda: "Exporting" not in window.screen())
     window.press(DOWN, DOWN, "l")
     window.wait_for("[0 of")
