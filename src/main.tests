@@ -21,6 +21,7 @@ const leave_full_screen = "\x1b[?1049l"
 const down = "\x1b[B"
 const right = "\x1b[C"
 const left = "\x1b[D"
+const delete = "\x1b[3~"
 
 fn screen(program: HostProcess) -> Text {
   var pane = tui.Pane.new(80, 24, 0)
@@ -593,6 +594,37 @@ test "the screen says that it's exporting, and keys act once the page is written
     scenarios.set_disk_fault(:ok)
     _ = program.wait_for_exit(1s)
     expect saved_cost() == 1_296_00
+    expect read_file(exported_file) is some(page) and page.contains("Full cost 1,440.00 USD")
+  })
+}
+
+test "Delete drops an award that was refused, and then keys are commands again" with scenarios {
+  scenarios.run(main, autostart: false, () => {
+    program = start_on_four_suppliers()
+    press(program, "21\r", "They have only 20 packs in stock.")
+    press(program, "{delete}12\r", "Full cost 1,640.00")
+    program.type_text("2.5{delete}q")
+    expect program.wait_for_exit(1s) == 0 and read_file(saved_file) == file_with(12)
+  })
+}
+
+test "erasing what's typed keeps the cell's award, lock and reason" with scenarios {
+  scenarios.run(main, autostart: false, () => {
+    program = start_on_four_suppliers()
+    press(program, "{down}4{right}{right}12\rrSecond source\rl", "[12 of 40 packs]")
+    saved = read_file(saved_file)
+    press(program, "7", "[7_]")
+    press(program, delete, "[12 of 40 packs]")
+    expect screen(program).contains("Reason   Second source") and read_file(saved_file) == saved
+    expect export_with(program, "x").0 == "Full cost 1,482.00 USD. Need met by day 5."
+  })
+}
+
+test "a Delete that waits for an export drops just what was typed before it" with scenarios {
+  scenarios.run(main, autostart: false, () => {
+    program = start_on_four_suppliers()
+    press(program, "x1{delete}5\r", "Full cost 940.00")
+    expect read_file(saved_file) == file_with(5)
     expect read_file(exported_file) is some(page) and page.contains("Full cost 1,440.00 USD")
   })
 }

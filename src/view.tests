@@ -20,6 +20,9 @@ const page_down = "\x1b[6~"
 const delete = "\x1b[3~"
 const escape = "\x1b"
 const shift_tab = "\x1b[Z"
+const backspace = "\x7f"
+const ctrl_h = "\x08"
+const ctrl_u = "\x15"
 
 type Desk { app: App, session: ui.Session }
 
@@ -81,6 +84,32 @@ test "in a form, Tab and Shift-Tab only go from field to field" {
 test "Backspace corrects an award, and a paste types one" {
   expect screen_after("61\x7f\r").contains("6 of 60 packs")
   expect screen_after("\x1b[200~12\r\x1b[201~\r").contains("12 of 60 packs")
+}
+
+test "a digit that I've erased isn't part of the award, and leaves nothing to undo" {
+  var desk = desk_with(App(four_suppliers()))
+  screen = desk.press("1{each(delete, ctrl_u, ctrl_h)}5\r")
+  expect screen.contains(" 5 of 20 packs") and screen.contains("Full cost 940.00")
+  expect screen.contains("short 50 of 100")
+  expect desk.press("u").contains("Full cost 1,440.00")
+  expect desk.press("u").contains("There's nothing to undo.")
+}
+
+test "Delete drops what's typed, and only then clears the award" {
+  var desk = desk_with(App(four_suppliers()))
+  before = desk.press("")
+  expect before.count("10 of 20 packs") == 2 and before.contains("Full cost 1,440.00")
+  expect desk.press("12{delete}") == before
+  expect desk.press("u").contains("There's nothing to undo.")
+  expect desk.press(ctrl_u) == before and desk.press(ctrl_h) == before
+  cleared = desk.press(delete)
+  expect cleared.contains("Full cost 440.00") and cleared.contains("short 100 of 100")
+}
+
+test "Ctrl-H erases one character, and Page Down erases nothing" {
+  var desk = desk_with(App(four_suppliers()))
+  screen = desk.press("12{each(ctrl_h, "{backspace}{page_down}")}5\r")
+  expect screen.contains("15 of 20 packs") and screen.contains("Full cost 1,940.00")
 }
 
 test "a cell with no quote takes no award" {

@@ -3,7 +3,7 @@
 import json
 import os
 
-from window import DOWN, ENTER, ESCAPE, run_cases
+from window import DELETE, DOWN, ENTER, ESCAPE, run_cases
 
 
 def awards_in_first_cell(window, keys, packs):
@@ -64,6 +64,7 @@ if __name__ == "__main__":
         (prints_a_failed_export,),
         (awards_in_first_cell, ["x", "50", ESCAPE, "60", ENTER], 60),
         (awards_in_first_cell, ["x", ESCAPE, "12", ENTER], 12),
+        (awards_in_first_cell, ["x", "1", DELETE, "5", ENTER], 5),
         (awards_in_first_cell, ["c", ESCAPE, "12", ENTER], 12),
         (opens_a_new_item,),
     )

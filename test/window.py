@@ -16,7 +16,7 @@ import time
 
 from comparisons import write_slow
 
-ENTER, ESCAPE, DOWN = "\r", "\x1b", "\x1b[B"
+ENTER, ESCAPE, DOWN, DELETE = "\r", "\x1b", "\x1b[B", "\x1b[3~"
 LEAVE_FULL_SCREEN = "\x1b[?1049l"
 ROWS, COLUMNS = 24, 80
 
