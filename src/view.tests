@@ -112,6 +112,60 @@ test "Ctrl-H erases one character, and Page Down erases nothing" {
   expect screen.contains("15 of 20 packs") and screen.contains("Full cost 1,940.00")
 }
 
+// The keys that I can press without leaving a cell in the top row.
+table CellKey | sent: Str {
+  zero        | "0"
+  one         | "1"
+  seven       | "7"
+  point       | "."
+  backspace   | "\x7f"
+  ctrl_h      | "\x08"
+  escape      | "\x1b"
+  delete      | "\x1b[3~"
+  ctrl_u      | "\x15"
+  home        | "\x1b[H"
+  end         | "\x1b[F"
+  page_up     | "\x1b[5~"
+  page_down   | "\x1b[6~"
+  up          | "\x1b[A"
+}
+
+// A plain model of the selected cell. `kept` is what's been typed there and not erased.
+type CellModel { app: App, kept: Text = "" }
+
+fn CellModel.press(edit self, key: CellKey) {
+  match key {
+    :zero | :one | :seven | :point => @kept.add(key.sent)
+    :backspace | :ctrl_h => _ = @kept.pop()
+    :delete if @kept.is_empty() => @app.award(0)
+    :escape | :delete | :ctrl_u => @kept.clear()
+    :home | :end | :page_up | :page_down => {}
+    :up => if @kept.to_int() is some(packs) and 0 <= packs <= 400 {
+      @app.award(packs)
+      @kept.clear()
+    }
+  }
+}
+
+test "whatever I type and erase, just the rest is awarded, and nothing else changes" (seed: u64) {
+  set_time_limit(120s)
+  var rng = random.new(seed), desk = desk_with(App(flood()))
+  expect desk.press("{right}200\rrStronger\rl").contains("[200 of 400 packs]")
+  var expected = CellModel { app: desk.app }, at_once = desk_with(desk.app), keys = ""
+  for _ in 0..30 {
+    key = rng.choice(CellKey.all) else panic("there are some")
+    keys.add(key.sent)
+    expected.press(key)
+    screen = desk.press(key.sent)
+    expect desk.app.typed == expected.kept
+      and screen.contains(" of 400 packs]") == expected.kept.is_empty()
+    expect desk.app.bids() == expected.app.bids() and desk.app.past == expected.app.past
+    expect desk.app.cursor == cell(tarpaulins, delta)
+  }
+
+  expect at_once.press(keys) == desk.press("") and at_once.app.past == desk.app.past
+}
+
 test "a cell with no quote takes no award" {
   expect screen_after("{down}{down}5").contains("There's no quote here")
 }
