@@ -31,6 +31,8 @@
 15. Keys that I press during a search give the same result as if I'd waited for it.
 16. However the program is asked to stop, my work is saved or printed, and I'm told if the last
     export failed.
+17. What I've typed and then erased is never part of an award.
+18. Erasing what I've typed changes nothing in the comparison.
 
 ## Other rules
 - Days count from the order. Goods that arrive on the deadline's day are in time. Late goods can be

@@ -29,7 +29,9 @@ go, and the export is `flood/comparison.html`, to mail or print. The screen need
 |-|-|
 | `i`, `s` | Add an item or a supplier. `I` and `S` change the selected one. |
 | Enter | Add or change the quote in this cell. |
-| Digits | Type the packs to award, and then Enter or an arrow. Delete clears them. |
+| Digits | Type the packs to award, and then Enter or an arrow. |
+| Delete | Drop all that you've typed in this cell, as Escape and Ctrl-U do. With nothing typed, clear the award. |
+| Backspace, Ctrl-H | Erase the last character that you've typed in this cell. |
 | Tab, Shift-Tab | In the grid, the same as Right and Left. |
 | `l` | Lock or unlock this award. A locked one is shown in square brackets, as `[60 of 60 packs]`. |
 | `c` | Propose the cheapest split around the locked awards. Enter takes it, and Escape leaves it. |
@@ -185,6 +187,8 @@ on the screen and the page, are only tested,** except where a rule below says ot
 - Reading what's typed, the keys, the forms, the wording, undo and the saved file are tested, as is
   a comparison of 100 items and 30 suppliers with the largest numbers allowed.
 - What the reason box keeps in sight is tested with up to 30 rivals, on screens of 76 by 18 and up.
+- Typing and erasing in a cell are compared with a plain model, on generated keys. What's erased is
+  never awarded, and erasing it changes no award, lock or reason, and adds nothing to undo.
 - Generated keys are sent all together and one at a time, and have to give the same result. The
   built program is also given keys and signals during real searches.
 - Saves and exports are compared with a plain model while the folder is moved, replaced and opened

@@ -16,7 +16,7 @@ const scroll_bar_width = 2
 const keys: [(Str, Str)] = [
   ("Arrows", "move around the grid, where Tab is Right and Shift-Tab is Left"),
   ("0 to 9", "type the packs to award, and then Enter or an arrow"),
-  ("Delete", "clear the award"),
+  ("Delete", "drop what's being typed, or with nothing typed, clear the award"),
   ("Enter", "add or change the quote in this cell"),
   ("i, I", "add an item, or change this one"),
   ("s, S", "add a supplier, or change this one's terms and rate"),

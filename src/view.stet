@@ -72,8 +72,14 @@ fn moving_keys(edit app: App) {
 
 fn typing_keys(edit app: App) {
   if ui.is_pressed(:enter, help: "award these packs") { app.enter_award() }
-  if ui.is_pressed(:escape, help: "cancel") { app.typed.clear() }
-  if ui.is_pressed(:backspace) { _ = app.typed.pop() }
+  if ui.is_pressed(:escape, help: "cancel")
+      or ui.is_pressed(:delete)
+      or ui.is_pressed(:char('u'), mods: :ctrl) {
+    app.typed.clear()
+  }
+
+  // Some terminals send Ctrl-H for Backspace.
+  if ui.is_pressed(:backspace) or ui.is_pressed(:char('h'), mods: :ctrl) { _ = app.typed.pop() }
 }
 
 fn command_keys(edit app: App, export: fn(edit App)) {

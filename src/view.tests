@@ -227,6 +227,7 @@ test "the help fits the screen" {
   expect screen.contains("Arrows")
     and screen.contains("Shift-Tab is Left")
     and screen.contains("close")
+  expect screen.contains("Delete  drop what's being typed, or with nothing typed, clear the award")
   expect screen.contains("c       propose the cheapest split")
   expect screen.contains("l       lock or unlock") and screen.contains("a locked award")
 }
