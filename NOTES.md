@@ -1,11 +1,7 @@
 # Notes
 
 ## Open questions
-- Should a window print its comparison at the end if bids.json was replaced or deleted, but I've
-  changed nothing since my last save? For now it doesn't, since no save is due.
-- Should a signal also cut short the look for cheaper offers that follows each change? It takes over
-  five seconds only with very many discounts in a large comparison, which an earlier review left to
-  the owner. For now it doesn't, so rule 16 fails there for work that's not yet saved.
+None.
 
 ## Rules that must always hold
 1. I can only award whole packs, and never more than the supplier has in stock.
@@ -30,7 +26,9 @@
 14. A window never overwrites a comparison that it hasn't read or saved itself.
 15. Keys that I press during a search give the same result as if I'd waited for it.
 16. However the program is asked to stop, my work is saved or printed, and I'm told if the last
-    export failed.
+    export failed. The exception is that a signal needn't cut short the look for cheaper offers
+    after a change. If that outlasts the five seconds that the program has to stop, unsaved work can
+    be lost, and a failed export isn't printed.
 17. What I've typed and then erased is never part of an award.
 18. Erasing what I've typed changes nothing in the comparison.
 

@@ -50,7 +50,8 @@ A window saves or exports only if no other window has the folder of that name op
 bids.json there is missing or holds just what this window last read or saved. Otherwise it leaves
 the folder alone, and "NOT SAVED" or "Not exported" says why. Nothing is merged. A failed save is
 tried again, so putting the folder or the file back mends it. Work that still can't be saved at the
-end is printed, and can be kept as the bids.json of another folder.
+end is printed, and can be kept as the bids.json of another folder. If your last change was saved,
+and another program then replaces or deletes bids.json, quitting neither saves nor prints.
 
 "Not exported" and its cause stay on the screen until an export succeeds. If the program ends first,
 they're printed, and `q` gives exit code 1. A missing reason isn't such a failure.
@@ -59,7 +60,7 @@ Quitting, Ctrl-C, a signal and a closed terminal all lead to that last save and 
 closed terminal can't show it. A signal cuts short the search of `c` or `x`, and an export that's
 stopped leaves the old page or the whole new one. It doesn't cut short the look for cheaper offers
 after a change. In a large comparison with very many discounts a quote, that can outlast the five
-seconds that the program has to stop.
+seconds that the program has to stop, and **unsaved work can then be lost.**
 
 The folder is checked just before each write, so **a change that another program makes at the very
 moment of a save or an export can be missed,** and its file overwritten.

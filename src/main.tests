@@ -179,6 +179,19 @@ test "a file that's deleted, or replaced by an exact copy, is saved with no warn
   })
 }
 
+test "quitting neither saves nor prints if the file changed after my last save" with scenarios {
+  scenarios.run(main, autostart: false, () => {
+    program = start_on_four_suppliers()
+    press(program, "9\r", "Full cost 1,340.00")
+    scenarios.remove_file(saved_file)
+    if each(false, true) { write_file(saved_file, file_with(12)) }
+    theirs = read_file(saved_file)
+    program.type_text("q")
+    expect program.wait_for_exit(1s) == 0 and read_file(saved_file) == theirs
+    expect not printed_at_end(program).contains("awarded")
+  })
+}
+
 // What I can do in my window, and what can happen to its folder meanwhile.
 type Happening =
   | award
