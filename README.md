@@ -40,18 +40,23 @@ go, and the export is `flood/comparison.html`, to mail or print. The screen need
 | `t`, `d`, `u` | Change the title or the deadline, remove something, undo. |
 | `?`, `q` | Help, quit. |
 
-- Type a rate either way round, as `129.5 KES = 1 USD` or `1 USD = 129.5 KES`.
-- Type discounts as `50=5%; 100=11.50`: 5% off from 50 packs, and 11.50 a pack from 100.
+- Type a rate either way round, as `129.5 KES = 1 USD` or `1 USD = 129.5 KES`. Suppliers who quote
+  in one currency share its rate, so changing it for one changes it for them all.
+- Type discounts as `50=5%; 100=11.50`: 5% off from 50 packs, and 11.50 a pack from 100. A discount
+  covers every pack of that item from that supplier, and discounts don't stack.
 - "Each" is a unit's delivered cost if that offer were the only order from its supplier, for the
   whole need or as much as it has in stock. A delivery charge in round brackets isn't being paid.
 
 ## Saving
+Each change is saved before it's shown. A folder can be open in one window at a time.
+
 A window saves or exports only if no other window has the folder of that name open, and the
 bids.json there is missing or holds just what this window last read or saved. Otherwise it leaves
 the folder alone, and "NOT SAVED" or "Not exported" says why. Nothing is merged. A failed save is
 tried again, so putting the folder or the file back mends it. Work that still can't be saved at the
-end is printed, and can be kept as the bids.json of another folder. If your last change was saved,
-and another program then replaces or deletes bids.json, quitting neither saves nor prints.
+end is printed, with exit code 1, and can be kept as the bids.json of another folder. If your last
+change was saved, and another program then replaces or deletes bids.json, quitting neither saves nor
+prints.
 
 "Not exported" and its cause stay on the screen until an export succeeds. If the program ends first,
 they're printed, and `q` gives exit code 1. A missing reason isn't such a failure.
@@ -69,8 +74,9 @@ moment of a save or an export can be missed,** and its file overwritten.
 `c` finds the lowest full cost over all items together. Locked awards stay as they are, so one
 that's locked at zero is kept out, and every other award may change. Each need is met by the
 deadline, or else all of the unlocked stock that's in time is ordered. A late supplier gets nothing
-that isn't locked. Extra packs are ordered only for a discount, and never one that could be dropped
-for nothing. If your awards follow these rules and cost no more, they're kept.
+that isn't locked. Extra packs are ordered only for a discount, so dropping any unlocked pack would
+raise the full cost, as it's shown, or add to a shortfall. If your awards follow these rules and cost
+no more, they're kept. Taking a proposal treats reasons as if you had typed those awards.
 
 - **"The cheapest"** means that no split which follows these rules costs less, except that rounding
   may hide a cent for each award in either split.
