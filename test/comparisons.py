@@ -1,4 +1,4 @@
-"""Writes the comparisons that the scripts open."""
+"""Writes the comparisons that the scripts open, and reads their awards back."""
 import json
 import os
 import random
@@ -22,17 +22,14 @@ def quote(size, thousandths, stock, discounts):
     return {"pack_size": size, "pack_price": price(thousandths), "stock": stock, "discounts": deals}
 
 
-def write(folder, needs, currencies, delivery, quote_for):
-    """Items and suppliers are counted from 1."""
-    suppliers = []
-    for j, currency in enumerate(currencies, 1):
-        foreign, home = map(number, RATES[currency])
-        terms = {"name": f"Supplier {j}", "currency": currency, "rate": {"foreign": foreign, "home": home}}
-        suppliers.append({
-            "terms": {**terms, "delivery": price(delivery(j)), "arrival_day": 3},
-            "offers": [{"quote": quote_for(i, j), "awarded": 0} for i in range(1, len(needs) + 1)],
-        })
+def supplier(name, currency, delivery, arrival_day, offers):
+    """`delivery` is in thousandths."""
+    foreign, home = map(number, RATES[currency])
+    terms = {"name": name, "currency": currency, "rate": {"foreign": foreign, "home": home}}
+    return {"terms": {**terms, "delivery": price(delivery), "arrival_day": arrival_day}, "offers": offers}
 
+
+def write(folder, needs, suppliers):
     os.mkdir(folder)
     with open(f"{folder}/bids.json", "w") as file:
         saved = json.dumps({
@@ -41,6 +38,17 @@ def write(folder, needs, currencies, delivery, quote_for):
             "suppliers": suppliers,
         })
         file.write(re.sub(r'"<(.*?)>"', r"\1", saved))
+
+
+def write_unawarded(folder, needs, currencies, delivery, quote_for):
+    """Every supplier is in time, and quotes for everything. Items and suppliers are counted from 1."""
+    suppliers = []
+    for j, currency in enumerate(currencies, 1):
+        charge = delivery(j)
+        offers = [{"quote": quote_for(i, j), "awarded": 0} for i in range(1, len(needs) + 1)]
+        suppliers.append(supplier(f"Supplier {j}", currency, charge, 3, offers))
+
+    write(folder, needs, suppliers)
 
 
 def write_slow(folder):
@@ -52,4 +60,14 @@ def write_slow(folder):
         return quote(size, each, stock, [(stock * n // 4, each * (100 - n) // 100) for n in (1, 2, 3)])
 
     needs = [MAX_UNITS - random.randrange(1000) for _ in range(200)]
-    write(folder, needs, ["KES"] * 40, lambda j: random.randrange(10**12), close)
+    write_unawarded(folder, needs, ["KES"] * 40, lambda j: random.randrange(10**12), close)
+
+
+def awards_in(contents):
+    """The packs of each award that isn't zero, by its item and supplier."""
+    return {
+        (item, supplier): offer["awarded"]
+        for supplier, each in enumerate(json.loads(contents)["suppliers"])
+        for item, offer in enumerate(each["offers"])
+        if offer["awarded"]
+    }

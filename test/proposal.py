@@ -1,31 +1,20 @@
 #!/usr/bin/env python3
 """Times the proposals and exports of the built program, $PROGRAM, at the largest sizes that README.md
 promises, and checks the awards that Enter saves against exact fractions."""
-import contextlib
-import fcntl
 import json
-import os
-import pty
 import random
 import re
-import select
-import struct
-import subprocess
-import termios
-import time
 from fractions import Fraction
 
-from comparisons import MAX_PACKS, MAX_UNITS, quote, write, write_slow
+from comparisons import MAX_PACKS, MAX_UNITS, quote, write_slow, write_unawarded
+from window import ENTER, LEAVE_FULL_SCREEN, Window
 
-LEAVE_FULL_SCREEN = b"\x1b[?1049l"
 random.seed(1)
 
 
-def saved_cost(folder):
+def saved_cost(window):
     """The full cost of the saved awards in cents, which have to meet every need."""
-    with open(f"{folder}/bids.json") as file:
-        bids = json.load(file, parse_float=Fraction)
-
+    bids = json.loads(window.saved(), parse_float=Fraction)
     total, units = 0, [0] * len(bids["items"])
     for supplier in bids["suppliers"]:
         terms, amounts = supplier["terms"], []
@@ -44,59 +33,33 @@ def saved_cost(folder):
     return total
 
 
-@contextlib.contextmanager
-def running(folder):
-    """Gives a function that presses keys, and returns what they drew and how long that took."""
-    keyboard, terminal = pty.openpty()
-    fcntl.ioctl(terminal, termios.TIOCSWINSZ, struct.pack("4H", 24, 80, 0, 0))
-    program = subprocess.Popen([os.environ["PROGRAM"], folder], stdin=terminal, stdout=terminal)
-    os.close(terminal)
-
-    def press(keys, wanted):
-        start, screen = time.monotonic(), b""
-        os.write(keyboard, keys)
-        while wanted not in screen:
-            assert select.select([keyboard], [], [], 60)[0], f"it didn't show {wanted}: {screen}"
-            screen += os.read(keyboard, 65536)
-        seconds = time.monotonic() - start
-        print(f"{folder}, {keys}: {seconds:.3f} s")
-        return screen.decode(errors="replace"), seconds
-
-    try:
-        press(b"", b"quit")
-        yield press
-        assert program.wait(30) == 0
-    finally:
-        program.kill()
-
-
 def export(folder):
     """Presses x, and meanwhile locks, unlocks and quits. Returns the line under the full cost."""
-    with running(folder) as press:
-        _, until_told = press(b"xl", b"Exporting")
-        _, rest = press(b"lq", LEAVE_FULL_SCREEN)
+    with Window(folder) as window:
+        _, until_told = window.time_keys("xl", "Exporting")
+        _, rest = window.time_keys("lq", LEAVE_FULL_SCREEN)
+        assert window.end()[0] == 0
 
     assert until_told < 1 and until_told + rest < 10
 
     # The file is written without locks, so this shows that both of those keys acted.
-    with open(f"{folder}/bids.json") as file:
-        assert not json.load(file)["suppliers"][0]["offers"][0]["is_locked"]
-    with open(f"{folder}/comparison.html") as file:
-        line = re.search(r"Full cost .*\n<p>(.*)</p>", file.read())[1]
+    assert not json.loads(window.saved())["suppliers"][0]["offers"][0]["is_locked"]
 
+    line = re.search(r"Full cost .*\n<p>(.*)</p>", window.exported())[1]
     assert ("cheapest" in line) != line.endswith("A cheaper split may exist.")
     return line
 
 
 def propose(folder):
     """Presses c and then Enter. Returns what c drew, and the cost that it showed."""
-    with running(folder) as press:
-        screen, seconds = press(b"c", b"Enter: take it")
-        press(b"\r", b"taken")
-        press(b"q", LEAVE_FULL_SCREEN)
+    with Window(folder) as window:
+        screen, seconds = window.time_keys("c", "Enter: take it")
+        window.time_keys(ENTER, "taken")
+        window.press("q", apart=0)
+        assert window.end()[0] == 0
 
     shown = int(re.sub(r"\D", "", re.search(r"With the proposal +([\d,.]+) USD", screen)[1]))
-    assert seconds < 10 and shown == saved_cost(folder)
+    assert seconds < 10 and shown == saved_cost(window)
     assert ("is the cheapest" in screen) != ("A cheaper split may exist" in screen)
     assert "is the cheapest" in screen or "Searching" in screen
     return screen, shown
@@ -107,7 +70,7 @@ def tied(i, j):
     return quote(size, size * (100 + k) * 10, 1000, [(600, size * (95 + k) * 10)])
 
 
-write("tied", [5000 * i - 7 for i in range(1, 11)], ["USD"] * 8, lambda j: 400_000 * j, tied)
+write_unawarded("tied", [5000 * i - 7 for i in range(1, 11)], ["USD"] * 8, lambda j: 400_000 * j, tied)
 assert export("tied").startswith("The cheapest split would cost 276,177.42 USD")
 screen, cost = propose("tied")
 assert "is the cheapest" in screen and cost == 276_177_42
@@ -121,7 +84,7 @@ def hard(i, j):
     return quote(size, size * each + j, stock, [(stock * n // 4, size * each + j - n) for n in (1, 2, 3)])
 
 
-write("hard", [49_999] * 10, ["KES"] * 8, lambda j: j, hard)
+write_unawarded("hard", [49_999] * 10, ["KES"] * 8, lambda j: j, hard)
 assert export("hard").startswith("The cheapest split")
 assert "is the cheapest" in propose("hard")[0]
 
@@ -136,7 +99,7 @@ def dearest(i, j):
     return quote(1, each, MAX_PACKS, [(MAX_PACKS - n, each - 10**6 // n) for n in (1, 2, 3)])
 
 
-write("dearest", [MAX_UNITS] * 200, ["XXX"] * 40, lambda j: 9_999_999_999_999, dearest)
+write_unawarded("dearest", [MAX_UNITS] * 200, ["XXX"] * 40, lambda j: 9_999_999_999_999, dearest)
 assert "It meets the need" in export("dearest")
 propose("dearest")
 
@@ -147,5 +110,5 @@ def stepped(i, j):
     return quote(7 + j, 10**7 + j, stock, [(stock * n // 1001, 10**7 - n) for n in range(1, 1001)])
 
 
-write("stepped", [MAX_UNITS] * 5, ["KES"] * 9, lambda j: j, stepped)
+write_unawarded("stepped", [MAX_UNITS] * 5, ["KES"] * 9, lambda j: j, stepped)
 assert "It meets the need" in export("stepped")

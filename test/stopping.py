@@ -5,7 +5,9 @@ import random
 import signal
 import time
 
-from window import ENTER, Window, awards_in, run_cases
+from cases import run_cases
+from comparisons import awards_in
+from window import ENTER, Window
 
 MINE = {(0, 0): 50}
 
@@ -36,11 +38,8 @@ def saves_when_the_terminal_closes(window, key):
     os.rename(f"{window.folder}-moved", window.folder)
     os.close(window.keyboard)
     window.program.wait(30)
-    again = Window(window.folder)
-    try:
+    with Window(window.folder) as again:
         again.wait_for(" 50 of ")
-    finally:
-        again.program.kill()
 
 
 def loses_nothing(window, keys, seconds, stop, is_folder_back):
@@ -57,8 +56,7 @@ def loses_nothing(window, keys, seconds, stop, is_folder_back):
     assert code == -stop and "grace" not in printed, (code, printed[-500:])
     assert ("Not exported" in printed) == keys.startswith("x"), printed[-500:]
     if is_folder_back:
-        with open(window.page) as page:
-            assert window.awards() == MINE and page.read() == "the old page"
+        assert window.awards() == MINE and window.exported() == "the old page"
     else:
         assert awards_in(printed.splitlines()[0]) == MINE
 

@@ -3,7 +3,8 @@
 import json
 import os
 
-from window import DELETE, DOWN, ENTER, ESCAPE, run_cases
+from cases import run_cases
+from window import DELETE, DOWN, ENTER, ESCAPE
 
 
 def awards_in_first_cell(window, keys, packs):
@@ -26,8 +27,7 @@ def takes_the_proposal(window):
     window.wait_until(lambda: os.path.exists(window.page) or "needs a reason first" in window.screen())
     assert "Enter: take it" not in window.screen() and len(window.awards()) >= 200
     if os.path.exists(window.page):
-        with open(window.page) as page:
-            assert "Need met by day 5" in page.read()
+        assert "Need met by day 5" in window.exported()
 
 
 def keeps_a_failed_export_in_sight(window):
@@ -39,8 +39,7 @@ def keeps_a_failed_export_in_sight(window):
     window.press(DOWN, DOWN, "l")
     window.wait_for("[0 of")
     assert "Not exported" in window.screen()
-    with open(f"{window.folder}/bids.json") as file:
-        assert json.load(file)["suppliers"][0]["offers"][3]["is_locked"]
+    assert json.loads(window.saved())["suppliers"][0]["offers"][3]["is_locked"]
 
     os.rmdir(window.page)
     window.press("x")

@@ -1,34 +1,20 @@
-"""Runs the built program, $PROGRAM, on a slow comparison and a terminal of its own."""
-import concurrent.futures
+"""Runs the built program, $PROGRAM, on a terminal of its own."""
 import fcntl
-import json
 import os
 import pty
-import random
 import re
 import select
-import shutil
 import signal
 import struct
 import subprocess
 import termios
 import time
 
-from comparisons import write_slow
+from comparisons import awards_in
 
 ENTER, ESCAPE, DOWN, DELETE = "\r", "\x1b", "\x1b[B", "\x1b[3~"
 LEAVE_FULL_SCREEN = "\x1b[?1049l"
 ROWS, COLUMNS = 24, 80
-
-
-def awards_in(contents):
-    """The packs of each award that isn't zero, by its item and supplier."""
-    return {
-        (item, supplier): offer["awarded"]
-        for supplier, each in enumerate(json.loads(contents)["suppliers"])
-        for item, offer in enumerate(each["offers"])
-        if offer["awarded"]
-    }
 
 
 def act_as_a_shell():
@@ -40,6 +26,8 @@ def act_as_a_shell():
 
 
 class Window:
+    """Use it in a `with`, which waits for the first screen, and kills the program if it's left running."""
+
     def __init__(self, folder):
         self.folder, self.page, self.output = folder, f"{folder}/comparison.html", b""
         self.keyboard, terminal = pty.openpty()
@@ -49,6 +37,17 @@ class Window:
             stdin=terminal, stdout=terminal, stderr=terminal, preexec_fn=act_as_a_shell,
         )
         os.close(terminal)
+
+    def __enter__(self):
+        try:
+            self.wait_for("quit")
+        except BaseException:
+            self.program.kill()
+            raise
+        return self
+
+    def __exit__(self, *_):
+        self.program.kill()
 
     def read(self, seconds):
         """Returns false once the program has ended."""
@@ -89,9 +88,26 @@ class Window:
             os.write(self.keyboard, key.encode())
             time.sleep(apart)
 
-    def awards(self):
+    def time_keys(self, keys, wanted):
+        """Presses the keys together, and waits until `wanted` is drawn, however briefly. Returns all
+        that was drawn meanwhile, and how many seconds it took."""
+        start, earlier = time.monotonic(), len(self.output)
+        self.press(keys, apart=0)
+        self.wait_until(lambda: wanted.encode() in self.output[earlier:])
+        seconds = time.monotonic() - start
+        print(f"{self.folder}, {keys!r}: {seconds:.3f} s")
+        return self.output[earlier:].decode(errors="replace"), seconds
+
+    def saved(self):
         with open(f"{self.folder}/bids.json") as file:
-            return awards_in(file.read())
+            return file.read()
+
+    def exported(self):
+        with open(self.page) as file:
+            return file.read()
+
+    def awards(self):
+        return awards_in(self.saved())
 
     def end(self):
         """Waits for the exit. Returns its code, and what was printed after the screen closed."""
@@ -99,24 +115,3 @@ class Window:
         while self.read(0.05):
             assert time.monotonic() < deadline, f"it didn't end:\n{self.screen()}"
         return self.program.wait(30), self.output.decode().partition(LEAVE_FULL_SCREEN)[2]
-
-
-def run_case(number, case, arguments):
-    folder = f"case-{number}"
-    shutil.copytree("slow", folder)
-    window = Window(folder)
-    try:
-        window.wait_for("quit")
-        case(window, *arguments)
-    finally:
-        window.program.kill()
-
-
-def run_cases(*cases):
-    """Each case is a function and its other arguments, and gets a window of its own."""
-    random.seed(1)
-    write_slow("slow")
-    with concurrent.futures.ProcessPoolExecutor(2) as pool:
-        runs = [pool.submit(run_case, number, case, rest) for number, (case, *rest) in enumerate(cases)]
-    failed = [f"{case[0].__name__}{case[1:]}: {run.exception()!r}" for case, run in zip(cases, runs) if run.exception()]
-    assert not failed, "\n".join(failed)
