@@ -9,6 +9,7 @@ import unix
 import extra/tui
 import server/scenarios { HostProcess, becomes_true, read_file, start_command, write_file }
 import ./comparison { Comparison }
+import ./key_codes { backspace, ctrl_c, ctrl_u, delete, down, escape, left, right, shift_tab }
 import ./offer
 import ./quote
 import ./samples { cell, delta, flood, large_packs_against, packs_of, tarpaulins }
@@ -18,10 +19,6 @@ import ./money
 const saved_file = "flood/bids.json"
 const exported_file = "flood/comparison.html"
 const leave_full_screen = "\x1b[?1049l"
-const down = "\x1b[B"
-const right = "\x1b[C"
-const left = "\x1b[D"
-const delete = "\x1b[3~"
 
 fn screen(program: HostProcess) -> Text {
   var pane = tui.Pane.new(80, 24, 0)
@@ -98,7 +95,7 @@ test "an award that couldn't be saved is never shown without a warning" with sce
 test "Ctrl-C and a signal both save, and put the terminal back" with scenarios {
   scenarios.run(main, autostart: false, () => {
     first = start_on_flood()
-    first.type_text("60\r\x03")
+    first.type_text("60\r{ctrl_c}")
     expect first.wait_for_exit(1s) == 130 and saved_cost() == 5_600_00
 
     second = start("Flood relief")
@@ -136,7 +133,7 @@ test "a window whose folder was renamed leaves a new one of that name alone" wit
     first = start_on_four_suppliers()
     rename("flood", "flood-old")
     second = start("Deadline day")
-    second.type_text("\x15Cholera\r\r\r")
+    second.type_text("{ctrl_u}Cholera\r\r\r")
     expect becomes_true(1s, () => read_file(saved_file)?.contains("Cholera") == true)
     cholera = read_file(saved_file)
 
@@ -239,7 +236,7 @@ fn Office.disturb(edit self, happening: Happening, mine: Str) -> Text? {
       if other.wait_for_exit(50ms) is none { @flood = Place { other_window: other } }
     }
     :close_other_window if here.other_window is some(other) => {
-      other.type_text("\x03")
+      other.type_text(ctrl_c)
       expect other.wait_for_exit(50ms) == 130
       @flood = Place {}
     }
@@ -324,7 +321,7 @@ test "a save that failed is tried once more, however the program ends" with scen
     scenarios.set_disk_fault(:ok)
     match each(0..4) {
       0 => program.type_text("q")
-      1 => program.type_text("\x03")
+      1 => program.type_text(ctrl_c)
       2 => program.signal(:term)
       else => program.signal(:hup)
     }
@@ -372,7 +369,7 @@ test "it says so if there's no terminal" with scenarios {
 test "nothing is exported until the reason is written" with scenarios {
   scenarios.run(main, autostart: false, () => {
     program = start_on_flood()
-    press(program, "\x1b[C200\x1b[Dx", "Why Delta for Tarpaulins?")
+    press(program, "{right}200{left}x", "Why Delta for Tarpaulins?")
     expect screen(program).contains("Not exported") and read_file("flood/comparison.html") is none
     expect not program.terminal_output().contains("Exporting")
 
@@ -583,7 +580,7 @@ test "the cheapest split may cost more, and a missing reason leaves the last pag
 test "the export says what even the cheapest split leaves short" with scenarios {
   scenarios.run(main, autostart: false, () => {
     program = start_on_four_suppliers()
-    press(program, "I\r\r\x15400\r{right}{right}{right}5\r", "Full cost 1,690.00")
+    press(program, "I\r\r{ctrl_u}400\r{right}{right}{right}5\r", "Full cost 1,690.00")
     expect export_with(program, "x").1
       == "The cheapest split would cost 4,020.00 USD, which is 2,330.00 USD more."
         + " It leaves 1 item short on day 5."
@@ -597,7 +594,7 @@ test "the screen says that it's exporting, and keys act once the page is written
   scenarios.run(main, autostart: false, () => {
     program = start_on_four_suppliers()
     scenarios.set_disk_fault(:stalled("flood"))
-    keys = "{down}4\r{each("q", "\x03")}"
+    keys = "{down}4\r{each("q", ctrl_c)}"
     (at_once, later) = each((keys, ""), ("", keys))
     press(program, "x{at_once}", "Exporting. This can take up to 10 seconds.")
     program.type_text(later)
@@ -643,8 +640,8 @@ test "a Delete that waits for an export drops just what was typed before it" wit
 }
 
 // Escape, Enter and c are listed more than once, so that they often meet.
-const single_keys =
-  "\x1b \x1b \x1b \r \r \r c c x 1 5 d i o l r R u t ? \x7f \t \x1b[Z \x1b[3~ \x1b[B \x1b[C"
+const single_keys = "{escape} {escape} {escape} \r \r \r c c x 1 5 d i o l r R u t ?"
+  + " {backspace} \t {shift_tab} {delete} {down} {right}"
 
 // With this clock every search runs out of time, as it does on a large comparison.
 fn hurried_main() -> u8 {
@@ -667,7 +664,7 @@ fn outcome(keys: [Str], pause: Duration) -> (Text, Text?) {
 
   scenarios.wait(1s)
   shown = screen(program)
-  program.type_text("\x03")
+  program.type_text(ctrl_c)
   expect program.wait_for_exit(1s) == 130
   (shown, read_file(saved_file))
 }
@@ -699,14 +696,14 @@ test "whatever I press and however it ends, I'm told just if the last export fai
       }
 
       for _ in 0..rng.below(4) { program.type_text(choices[rng.below(choices.size)]) }
-      program.type_text("\x1b")
+      program.type_text(escape)
       scenarios.wait(100ms)
       expect screen(program).contains(not_exported) == has_failed
     }
 
     (key, signal, code): (Str, unix.SignalKind?, Int) = match rng.below(4) {
       0 => ("q", none, if has_failed { 1 } else { 0 })
-      1 => ("\x03", none, 130)
+      1 => (ctrl_c, none, 130)
       2 => ("", :term, 143)
       else => ("", :hup, 129)
     }

@@ -2,6 +2,10 @@
 import clock { FakeClock }
 import random
 import ./comparison
+import ./key_codes {
+  backspace, ctrl_h, ctrl_u, delete, down, escape, left, page_down, page_up, pasted, right,
+  shift_tab, up,
+}
 import ./model { amount }
 import ./quote { Discount, Quote }
 import ./report
@@ -10,19 +14,6 @@ import ./samples {
 }
 import ./worlds { World }
 import ./money
-
-const up = "\x1b[A"
-const down = "\x1b[B"
-const right = "\x1b[C"
-const left = "\x1b[D"
-const page_up = "\x1b[5~"
-const page_down = "\x1b[6~"
-const delete = "\x1b[3~"
-const escape = "\x1b"
-const shift_tab = "\x1b[Z"
-const backspace = "\x7f"
-const ctrl_h = "\x08"
-const ctrl_u = "\x15"
 
 type Desk { app: App, session: ui.Session }
 
@@ -82,8 +73,8 @@ test "in a form, Tab and Shift-Tab only go from field to field" {
 }
 
 test "Backspace corrects an award, and a paste types one" {
-  expect screen_after("61\x7f\r").contains("6 of 60 packs")
-  expect screen_after("\x1b[200~12\r\x1b[201~\r").contains("12 of 60 packs")
+  expect screen_after("61{backspace}\r").contains("6 of 60 packs")
+  expect screen_after(pasted("12\r") + "\r").contains("12 of 60 packs")
 }
 
 test "a digit that I've erased isn't part of the award, and leaves nothing to undo" {
@@ -118,16 +109,16 @@ table CellKey | sent: Str {
   one         | "1"
   seven       | "7"
   point       | "."
-  backspace   | "\x7f"
-  ctrl_h      | "\x08"
-  escape      | "\x1b"
-  delete      | "\x1b[3~"
-  ctrl_u      | "\x15"
-  home        | "\x1b[H"
-  end         | "\x1b[F"
-  page_up     | "\x1b[5~"
-  page_down   | "\x1b[6~"
-  up          | "\x1b[A"
+  backspace   | key_codes.backspace
+  ctrl_h      | key_codes.ctrl_h
+  escape      | key_codes.escape
+  delete      | key_codes.delete
+  ctrl_u      | key_codes.ctrl_u
+  home        | key_codes.home
+  end         | key_codes.end
+  page_up     | key_codes.page_up
+  page_down   | key_codes.page_down
+  up          | key_codes.up
 }
 
 // A plain model of the selected cell. `kept` is what's been typed there and not erased.
@@ -180,7 +171,7 @@ test "a grid that doesn't fit is shown a page at a time" {
 
 test "a comparison is entered from nothing" {
   var desk = desk_with(App.first_run())
-  expect desk.press("\x15Flood\r\r\x7f5\r").contains("Press i to add an item")
+  expect desk.press("{ctrl_u}Flood\r\r{backspace}5\r").contains("Press i to add an item")
   expect desk.press("iSoap\rbars\r5000\r").contains("Press s to add a supplier")
   expect desk.press("sCoast\rkes\r125 KES = 1 USD\r25000\r3\r").contains("Press Enter to add")
   expect desk.press("\r48\r2400\r200\r100=5%\r").contains("0 of 200 packs")
@@ -191,7 +182,7 @@ test "a form that's refused says why, and goes back to the field" {
   var desk = desk_with(App(flood()))
   expect desk.press("sInland\rUSD\r\rfree\r2\r").contains("Type an amount")
   expect desk.session.focused_name() == "delivery"
-  expect desk.press("\x150\r\r").contains("Suppliers 4-4 of 4")
+  expect desk.press("{ctrl_u}0\r\r").contains("Suppliers 4-4 of 4")
 }
 
 test "a form that's canceled changes nothing" {
@@ -207,19 +198,19 @@ test "I and S change the selected item and supplier, and no other" {
   expected.put_supplier(delta, in_dollars("Delta", 150, 2))
 
   var desk = desk_with(App(flood()))
-  _ = desk.press("{down}{right}I\r\r\x1550\rS\r\r\r\r\x152\r")
+  _ = desk.press("{down}{right}I\r\r{ctrl_u}50\rS\r\r\r\r{ctrl_u}2\r")
   expect desk.app.bids() == expected
 }
 
 test "the title and the currency can be chosen at the start" {
   var desk = desk_with(App.first_run())
-  _ = desk.press("\x15Cyclone\r\x15kes\r\r")
+  _ = desk.press("{ctrl_u}Cyclone\r{ctrl_u}kes\r\r")
   expect desk.app.bids().heading
     == comparison.Heading { title: "Cyclone", currency: "KES", deadline: 7 }
 }
 
 test "a later arrival day takes an award out of the need" {
-  expect screen_after("60\rS\r\r\r\r\x7f6\r").contains("short 1,000 of 1,000")
+  expect screen_after("60\rS\r\r\r\r{backspace}6\r").contains("short 1,000 of 1,000")
 }
 
 test "the help fits the screen" {
@@ -253,14 +244,14 @@ test "passing over a cheaper offer asks for a reason" {
 
 test "a reason that has to be confirmed again needn't be typed again" {
   var desk = desk_with(App(flood()))
-  expect desk.press("{right}200\rrStronger\rt\r\r\x156\r").contains("1 reason needed")
+  expect desk.press("{right}200\rrStronger\rt\r\r{ctrl_u}6\r").contains("1 reason needed")
   expect desk.press("r\r").contains("Reason   Stronger")
     and desk.app.review.unexplained().is_empty()
 }
 
 test "a reason of several lines is shown on one, and kept as it was written" {
   var desk = desk_with(App(flood()))
-  written = each("It tore.\nSee the photo.", "\x1b[200~It tore.\r\nSee the photo.\x1b[201~")
+  written = each("It tore.\nSee the photo.", pasted("It tore.\r\nSee the photo."))
   expect desk.press("{right}200\rr{written}\r").contains("Reason   It tore. See the photo.")
   expect desk.app.review.current_reason(desk.app.cursor) == "It tore.\nSee the photo."
 }
@@ -296,7 +287,7 @@ const strokes: [Str] = [
   escape,
   "\r",
   "\t",
-  "\x15",
+  ctrl_u,
   "0",
   "7",
   "60\r",
@@ -415,7 +406,7 @@ test "each award that needs a reason is counted" {
 }
 
 test "a lower price for a pack isn't shown as an amount off" {
-  screen = screen_after("\r\r\r\r\x1550=11000\r50\r")
+  screen = screen_after("\r\r\r\r{ctrl_u}50=11000\r50\r")
   expect screen.contains("12,500.00 KES; 11,000.00 a pack from 50 packs")
   expect screen.contains("50 packs (500 sheets) for 4,400.00 USD, 11,000.00 a pack\n")
 }
@@ -495,7 +486,7 @@ test "the reason box keeps what matters in sight, and reaches every rival" (seed
   expect reopened.contains("R1 ")
 
   // The rivals get their room back as the reason is deleted.
-  for _ in 0..=reason.size { expect_usable(in_box(desk.press("\x7f")), count) }
+  for _ in 0..=reason.size { expect_usable(in_box(desk.press(backspace)), count) }
 }
 
 test "l locks and unlocks the selected award, and u undoes either" {
@@ -513,7 +504,7 @@ test "a lock outlasts typing, clearing and a new quote, but not the quote's remo
   expect desk.press("l").contains("Locked   at no packs")
   expect desk.press("7\r").contains("[7 of 60 packs]")
   expect desk.press(delete).contains("[0 of 60 packs]")
-  expect desk.press("\r\r\r\x1570\r\r").contains("[0 of 70 packs]")
+  expect desk.press("\r\r\r{ctrl_u}70\r\r").contains("[0 of 70 packs]")
   requoted = desk.press("do\r10\r100\r80\r\r")
   expect requoted.contains("0 of 80 packs") and not requoted.contains("[")
 }
@@ -525,7 +516,7 @@ test "l says so where there's no quote, and changes nothing" {
 }
 
 test "a lock cuts no figure short" {
-  expect screen_after("\r\r\r\x15100000\r\r99999\rl").contains("[99,999 of 100,000]")
+  expect screen_after("\r\r\r{ctrl_u}100000\r\r99999\rl").contains("[99,999 of 100,000]")
 }
 
 // The lines of the open box.
