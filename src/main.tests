@@ -9,6 +9,7 @@ import unix
 import extra/tui
 import server/scenarios { HostProcess, becomes_true, read_file, start_command, write_file }
 import ./comparison { Comparison }
+import ./four_suppliers
 import ./key_codes { backspace, ctrl_c, ctrl_u, delete, down, escape, left, right, shift_tab }
 import ./offer
 import ./quote
@@ -123,8 +124,8 @@ fn rename(from: Path, to: Path) {
 
 // The file for `four_suppliers`, once Delta has this many packs of tarpaulins.
 fn file_with(packs: quote.Packs) -> Text {
-  var bids = samples.four_suppliers()
-  bids.award(cell(tarpaulins, 0), packs)
+  var bids = four_suppliers.build()
+  bids.award(cell(tarpaulins, four_suppliers.delta), packs)
   storage.contents(bids)
 }
 
@@ -472,7 +473,7 @@ test "a file from before there were locks opens with none, and a lock is saved" 
 
 test "a proposal works around a lock, is saved, and treats reasons as typing would" with scenarios {
   scenarios.run(main, autostart: false, () => {
-    write_file(saved_file, storage.contents(samples.four_suppliers()))
+    write_file(saved_file, storage.contents(four_suppliers.build()))
     first = start("Full cost 1,440.00")
     press(first, "{down}lc", "Your awards are the cheapest with these locks.")
     press(first, "4\r", "[4 of 20 packs]")
@@ -522,7 +523,7 @@ fn words_in(source: Str) -> Text {
 }
 
 fn start_on_four_suppliers() -> HostProcess {
-  write_file(saved_file, storage.contents(samples.four_suppliers()))
+  write_file(saved_file, storage.contents(four_suppliers.build()))
   start("Full cost 1,440.00")
 }
 
@@ -539,7 +540,7 @@ test "the export says what the cheapest split costs, and changes nothing" with s
     expect full_cost == "Full cost 1,440.00 USD. Need met by day 5."
     expect line == cheapest_is("90.00 USD less") and screen(program).count("10 of 20 packs") == 2
     press(program, "u", "There's nothing to undo.")
-    expect read_file(saved_file) == storage.contents(samples.four_suppliers())
+    expect read_file(saved_file) == storage.contents(four_suppliers.build())
   })
 }
 
@@ -650,7 +651,7 @@ fn hurried_main() -> u8 {
 
 // The screen and the saved file that these keys lead to, if each comes this long after the last.
 fn outcome(keys: [Str], pause: Duration) -> (Text, Text?) {
-  var bids = samples.four_suppliers()
+  var bids = four_suppliers.build()
   for at in 4..9 {
     bids.put_supplier(at, samples.in_dollars("Supplier {at}", 0, 3))
   }

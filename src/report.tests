@@ -1,6 +1,7 @@
 import clock { FakeClock }
 import html
 import random
+import ./four_suppliers
 import ./model { amount }
 import ./samples { buckets, cell, coast, delta, euro, flood, soap, tarpaulins }
 import ./splits
@@ -234,10 +235,10 @@ fn line_on_cheapest(source: Str) -> Text? {
 }
 
 test "a split that costs the same but meets the need isn't taken for my awards" {
-  var bids = samples.four_suppliers()
-  for item in [tarpaulins, soap] { bids.award(cell(item, 0), 0) }
-  bids.award(cell(tarpaulins, 1), 19)
-  bids.award(cell(soap, 2), 24)
+  var bids = four_suppliers.build()
+  for item in [tarpaulins, soap] { bids.award(cell(item, four_suppliers.delta), 0) }
+  bids.award(cell(tarpaulins, four_suppliers.coast), 19)
+  bids.award(cell(soap, four_suppliers.hill), 24)
   text = exported(bids)
   expect text.contains("Full cost 1,350.00 USD") and text.contains("1 item short on day 5")
   expect line_on_cheapest(text)

@@ -1,4 +1,4 @@
-// A comparison that the tests share.
+// Comparisons that the tests share.
 import ./comparison { Cell, Comparison, Heading, Item }
 import ./money { Price, Rate }
 import ./quote { Discount, Packs, Quote, Units }
@@ -8,6 +8,7 @@ pub const tarpaulins = 0
 pub const soap = 1
 pub const buckets = 2
 
+// The suppliers' columns in `flood`, `large_packs_against` and `equal_quotes`.
 pub const coast = 0
 pub const delta = 1
 pub const euro = 2
@@ -122,27 +123,3 @@ pub fn ten_by_eight() -> Comparison {
 }
 
 fn cents(count: Int) -> Price { Price(money.Thousandths.units(10 * count)) }
-
-// Delta, who comes first, is awarded everything. It takes both Coast and Hill to beat that, and
-// Euro is late.
-pub fn four_suppliers() -> Comparison {
-  var bids = Comparison(Heading { title: "Flood relief", currency: "USD", deadline: 5 })
-  bids.put_item(tarpaulins, Item { name: "Tarpaulins", unit: "sheets", need: 100 })
-  bids.put_item(soap, Item { name: "Soap", unit: "bars", need: 480 })
-  bids.put_supplier(0, in_dollars("Delta", 200, 3))
-  bids.put_supplier(1, Terms {
-    ..in_dollars("Coast", 2500, 4),
-    currency: "KES",
-    rate: Rate { foreign: 125, home: 1 },
-  })
-
-  bids.put_supplier(2, in_dollars("Hill", 30, 5))
-  bids.put_supplier(3, in_dollars("Euro", 0, 6))
-  bids.put_quote(cell(tarpaulins, 0), packs_of(10, 100, 20))
-  bids.put_quote(cell(tarpaulins, 1), packs_of(5, 6500, 30))
-  bids.put_quote(cell(tarpaulins, 3), packs_of(10, 50, 20))
-  bids.put_quote(cell(soap, 0), packs_of(48, 24, 20))
-  bids.put_quote(cell(soap, 2), packs_of(24, 13, 40))
-  for item in [tarpaulins, soap] { bids.award(cell(item, 0), 10) }
-  bids
-}

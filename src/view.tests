@@ -2,6 +2,7 @@
 import clock { FakeClock }
 import random
 import ./comparison
+import ./four_suppliers
 import ./key_codes {
   backspace, ctrl_h, ctrl_u, delete, down, escape, left, page_down, page_up, pasted, right,
   shift_tab, up,
@@ -9,9 +10,7 @@ import ./key_codes {
 import ./model { amount }
 import ./quote { Discount, Quote }
 import ./report
-import ./samples {
-  cell, coast, delta, flood, four_suppliers, in_dollars, many_rivals, soap, tarpaulins,
-}
+import ./samples { cell, coast, delta, flood, in_dollars, many_rivals, soap, tarpaulins }
 import ./worlds { World }
 import ./money
 
@@ -58,12 +57,12 @@ test "an award that's refused stays in its cell, and changes nothing" {
 }
 
 test "Tab enters an award and goes to the next supplier, and Shift-Tab goes back" {
-  var desk = desk_with(App(four_suppliers()))
+  var desk = desk_with(App(four_suppliers.build()))
   screen = desk.press("1\t5\r")
   expect screen.contains(" 1 of 20 packs") and screen.contains(" 5 of 30 packs")
   expect screen.contains("Full cost 820.00") and screen.contains("short 65 of 100")
   expect desk.press("{shift_tab}21\t").contains("They have only 20 packs in stock.")
-  expect desk.app.cursor == cell(tarpaulins, 0)
+  expect desk.app.cursor == cell(tarpaulins, four_suppliers.delta)
 }
 
 test "in a form, Tab and Shift-Tab only go from field to field" {
@@ -78,7 +77,7 @@ test "Backspace corrects an award, and a paste types one" {
 }
 
 test "a digit that I've erased isn't part of the award, and leaves nothing to undo" {
-  var desk = desk_with(App(four_suppliers()))
+  var desk = desk_with(App(four_suppliers.build()))
   screen = desk.press("1{each(delete, ctrl_u, ctrl_h)}5\r")
   expect screen.contains(" 5 of 20 packs") and screen.contains("Full cost 940.00")
   expect screen.contains("short 50 of 100")
@@ -87,7 +86,7 @@ test "a digit that I've erased isn't part of the award, and leaves nothing to un
 }
 
 test "Delete drops what's typed, and only then clears the award" {
-  var desk = desk_with(App(four_suppliers()))
+  var desk = desk_with(App(four_suppliers.build()))
   before = desk.press("")
   expect before.count("10 of 20 packs") == 2 and before.contains("Full cost 1,440.00")
   expect desk.press("12{delete}") == before
@@ -98,7 +97,7 @@ test "Delete drops what's typed, and only then clears the award" {
 }
 
 test "Ctrl-H erases one character, and Page Down erases nothing" {
-  var desk = desk_with(App(four_suppliers()))
+  var desk = desk_with(App(four_suppliers.build()))
   screen = desk.press("12{each(ctrl_h, "{backspace}{page_down}")}5\r")
   expect screen.contains("15 of 20 packs") and screen.contains("Full cost 1,940.00")
 }
@@ -542,7 +541,7 @@ fn with_need(take bids: comparison.Comparison, need: quote.Units) -> comparison.
 }
 
 test "c proposes a cheaper split where nothing is marked, which one u takes back" {
-  var desk = desk_with(App(four_suppliers()))
+  var desk = desk_with(App(four_suppliers.build()))
   expect desk.app.review.unexplained().is_empty()
   proposed = desk.press("c")
   expect_costs(proposed, "1,440.00", "1,350.00", "90.00 USD less")
@@ -558,14 +557,16 @@ test "c proposes a cheaper split where nothing is marked, which one u takes back
   expect desk.press("c\r").contains("Full cost 1,350.00") and desk.app.is_unsaved
   expect desk.app.review.unexplained().is_empty()
   expect desk.press("c").contains("Your awards are the cheapest.")
-  expect desk.press("u").contains("Full cost 1,440.00") and desk.app.bids() == four_suppliers()
+  expect desk.press("u").contains("Full cost 1,440.00")
+    and desk.app.bids() == four_suppliers.build()
 }
 
 test "a proposal orders extra for a discount, if the stock reaches it" {
   (stock, cost, saving, packs) = each((30, "1,292.80", "147.20", 21), (20, "1,350.00", "90.00", 20))
-  var bids = four_suppliers()
+  var bids = four_suppliers.build()
   discounts: List<Discount> = [Discount { from_packs: 21, deal: :percent_off(10) }]
-  bids.put_quote(cell(tarpaulins, 1), Quote { ..samples.packs_of(5, 6500, stock), discounts })
+  quoted = Quote { ..samples.packs_of(5, 6500, stock), discounts }
+  bids.put_quote(cell(tarpaulins, four_suppliers.coast), quoted)
   var desk = desk_with(App(bids))
   proposed = desk.press("c")
   expect_costs(proposed, "1,440.00", cost, "{saving} USD less")
@@ -574,7 +575,7 @@ test "a proposal orders extra for a discount, if the stock reaches it" {
 }
 
 test "a lock at zero keeps an offer out of a proposal" {
-  var desk = desk_with(App(with_need(four_suppliers(), 105)))
+  var desk = desk_with(App(with_need(four_suppliers.build(), 105)))
   proposed = desk.press("{delete}{down}{delete}{right}{right}lc")
   expect_costs(proposed, "0.00", "1,512.00", "1,512.00 USD more")
   expect proposed.contains("This split is the cheapest with these locks.")
@@ -588,7 +589,7 @@ test "a lock at zero keeps an offer out of a proposal" {
 }
 
 test "a proposal says what stays short, and clears a late award unless it's locked" {
-  var desk = desk_with(App(with_need(four_suppliers(), 400)))
+  var desk = desk_with(App(with_need(four_suppliers.build(), 400)))
   unlocked = desk.press("{right}{right}{right}5\rc")
   expect_costs(unlocked, "1,690.00", "4,020.00", "2,330.00 USD more")
   lines: List<Text> = [
@@ -616,7 +617,7 @@ test "a proposal says what stays short, and clears a late award unless it's lock
 }
 
 test "with no quotes there's nothing to split" {
-  var desk = desk_with(App(four_suppliers()))
+  var desk = desk_with(App(four_suppliers.build()))
   expect desk.press("{each("dsdsdsds", "didi", "didsdsds")}c").contains("there's nothing to split")
 }
 
