@@ -8,8 +8,17 @@ import ./splits
 import ./swaps
 import ./worlds { World }
 
-fn exported(bids: Comparison) -> Text {
+pub fn exported(bids: Comparison) -> Text {
   page(Review(bids), proposal.find_unlocked(bids), Moment.epoch()).into_text()
+}
+
+// The comparison with a reason for each award that needs one, which names that award.
+pub fn explained(take bids: Comparison) -> Comparison {
+  for award in Review(bids).unexplained() {
+    bids = Review(bids).with_reason(award, "Reason {award.item}-{award.supplier}")
+  }
+
+  bids
 }
 
 test "the export has the costs, the rates and what's late" {
@@ -89,15 +98,6 @@ fn rows_under(heading: Str, source: Str) -> List<Text> {
   }
 
   rows
-}
-
-// The comparison with a reason for each award that needs one, which names that award.
-fn explained(take bids: Comparison) -> Comparison {
-  for award in Review(bids).unexplained() {
-    bids = Review(bids).with_reason(award, "Reason {award.item}-{award.supplier}")
-  }
-
-  bids
 }
 
 test "each figure is under its own heading" {

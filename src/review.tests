@@ -1,9 +1,7 @@
-import markup
 import ./comparison { Heading, Item }
 import ./money { Rate }
-import ./proposal
 import ./quote { Discount, Quote }
-import ./report
+import ./report { explained, exported }
 import ./samples {
   cell, coast, delta, equal_quotes, euro, flood, in_dollars, in_shillings, large_packs_against,
   packs_of, soap, tarpaulins,
@@ -12,14 +10,11 @@ import ./supplier { Terms }
 
 const dear_award = cell(tarpaulins, delta)
 
-fn exported(bids: Comparison) -> Html {
-  report.page(Review(bids), proposal.find_unlocked(bids), Moment.epoch())
-}
-
-fn explained() -> Comparison {
+// Delta is awarded all of the tarpaulins, though Coast's are cheaper.
+fn passing_over_coast() -> Comparison {
   var bids = flood()
   bids.award(dear_award, 200)
-  Review(bids).with_reason(dear_award, "Coast's sample tore.")
+  bids
 }
 
 test "only an award that passes over a cheaper offer needs a reason" {
@@ -33,20 +28,20 @@ test "only an award that passes over a cheaper offer needs a reason" {
 }
 
 test "a reason stands while the rivals are the same" {
-  var bids = explained()
+  var bids = explained(passing_over_coast())
   bids.award(dear_award, 190)
-  expect Review(bids).current_reason(dear_award) == "Coast's sample tore."
+  expect Review(bids).current_reason(dear_award) == "Reason {tarpaulins}-{delta}"
 }
 
 test "a reason doesn't excuse a rival who qualified later" {
-  var bids = explained()
+  var bids = explained(passing_over_coast())
   bids.set_heading(Heading { ..bids.heading, deadline: 6 })
   expect Review(bids).unexplained() == [dear_award]
   expect Review(bids).alternatives(dear_award).map(each => each.rival) == ["Euro", "Coast"]
 }
 
 test "a reason doesn't excuse another supplier who takes its rival's name" {
-  var bids = explained()
+  var bids = explained(passing_over_coast())
   if each(false, true) {
     bids.remove_supplier(coast)
   } else {
@@ -62,15 +57,15 @@ test "a reason doesn't excuse another supplier who takes its rival's name" {
 }
 
 test "a reason stands when its rival's terms change, or anyone else is named" {
-  var bids = explained()
+  var bids = explained(passing_over_coast())
   (at, name) = each((coast, "Coast"), (delta, "Delta Ltd"), (euro, "Europa"), (3, "Inland"))
   terms = bids.suppliers.get(at)?.terms else in_dollars(name, 0, 1)
   bids.put_supplier(at, Terms { ..terms, name, delivery: 1 })
-  expect Review(bids).current_reason(dear_award) == "Coast's sample tore."
+  expect Review(bids).current_reason(dear_award) == "Reason {tarpaulins}-{delta}"
 }
 
 test "a reason goes when its award is cleared" {
-  var bids = explained()
+  var bids = explained(passing_over_coast())
   bids.award(dear_award, 0)
   bids.award(dear_award, 200)
   expect Review(bids).unexplained() == [dear_award]
@@ -210,8 +205,8 @@ test "an award at an equal price isn't marked along with another for the sake of
 test "a reason that was written over rounding is kept, but left out while nothing is cheaper" {
   var bids = equal_quotes()
   bids.give_reason(dear_award, offer.Reason { text: "Same price", rivals: ["Coast"] })
-  expect not exported(bids).text().contains("Same price")
+  expect not exported(bids).contains("Same price")
 
   bids.put_quote(cell(tarpaulins, coast), packs_of(5, 1000, 20))
-  expect exported(bids).text().contains("Same price")
+  expect exported(bids).contains("Same price")
 }

@@ -4,6 +4,7 @@ import ./comparison { Heading, Item }
 import ./offer { Offer }
 import ./quote { Discount }
 import ./samples { cell, coast, delta, euro, flood, in_dollars, packs_of, tarpaulins }
+import ./splits { packs_in }
 import ./worlds { World }
 
 // Two items that each need 100 units, and two suppliers with these delivery charges.
@@ -93,10 +94,6 @@ test "a move can stop where the chosen supplier's discount would be lost" {
     == [Transfer { item: 0, kept: 80, added: 20, saving: exactly(2_00) }]
 }
 
-fn awarded(bids: Comparison, item: Size, supplier: Size) -> Packs {
-  bids.offer(cell(item, supplier))?.awarded else 0
-}
-
 // The full cost with nothing rounded, multiplied by the foreign side of every supplier's rate.
 fn unrounded_cost(bids: Comparison) -> Integer {
   var total = Integer.from_int(0)
@@ -119,9 +116,12 @@ fn unrounded_cost(bids: Comparison) -> Integer {
 fn really_saves(before: Comparison, after: Comparison, chosen: Size, rival: Size) -> Bool {
   cost = unrounded_cost(after)
   for item in 0..before.items.size {
-    if awarded(after, item, chosen) == awarded(before, item, chosen) { continue }
+    if packs_in(after, cell(item, chosen)) == packs_in(before, cell(item, chosen)) { continue }
     var partly = copy after
-    for at in [chosen, rival] { partly.award(cell(item, at), awarded(before, item, at)) }
+    for at in [chosen, rival] {
+      partly.award(cell(item, at), packs_in(before, cell(item, at)))
+    }
+
     if cost.compare(unrounded_cost(partly)) >= 0 { return false }
   }
 
@@ -133,9 +133,9 @@ fn expect_true_swaps(bids: Comparison) {
     var after = copy bids
     for transfer in swap.transfers {
       item = transfer.item
-      expect transfer.kept < awarded(bids, item, swap.chosen) and transfer.added > 0
+      expect transfer.kept < packs_in(bids, cell(item, swap.chosen)) and transfer.added > 0
       after.award(cell(item, swap.chosen), transfer.kept)
-      after.award(cell(item, swap.rival), awarded(bids, item, swap.rival) + transfer.added)
+      after.award(cell(item, swap.rival), packs_in(bids, cell(item, swap.rival)) + transfer.added)
     }
 
     expect bids.suppliers[swap.rival].terms.arrival_day <= bids.heading.deadline
@@ -187,9 +187,9 @@ test "between equal packs, no part of an award can be moved for a greater saving
   bids = world.build()
   other = bids.offer(cell(0, 1)) else return
   found = saving_found(bids, 0, 1)
-  for packs in 1..=min(awarded(bids, 0, 0), other.quote.stock - other.awarded) {
+  for packs in 1..=min(packs_in(bids, cell(0, 0)), other.quote.stock - other.awarded) {
     var after = copy bids
-    after.award(cell(0, 0), awarded(bids, 0, 0) - packs)
+    after.award(cell(0, 0), packs_in(bids, cell(0, 0)) - packs)
     after.award(cell(0, 1), other.awarded + packs)
     expect bids.full_cost() - after.full_cost() <= found
   }
@@ -222,7 +222,7 @@ fn best_of_every_move(
   if item == bids.items.size {
     var saving = bids.full_cost() - so_far.full_cost()
     for each_item in 0..item {
-      if awarded(so_far, each_item, chosen) < awarded(bids, each_item, chosen) {
+      if packs_in(so_far, cell(each_item, chosen)) < packs_in(bids, cell(each_item, chosen)) {
         saving -= allowance
       }
     }
