@@ -2,99 +2,26 @@
 import clock { FakeClock }
 import html
 import io
-import json
 import random
 import sim
 import unix
-import extra/tui
-import server/scenarios { HostProcess, becomes_true, read_file, start_command, write_file }
+import server/scenarios { HostProcess, becomes_true, read_file, write_file }
 import ./comparison { Comparison }
 import ./four_suppliers
-import ./key_codes { backspace, ctrl_c, ctrl_u, delete, down, escape, left, right, shift_tab }
+import ./key_codes { ctrl_c, ctrl_u, delete, down, escape, left, right }
+import ./money
 import ./offer
 import ./quote
 import ./samples { cell, delta, flood, large_packs_against, packs_of, tarpaulins }
 import ./supplier
-import ./money
-
-const saved_file = "flood/bids.json"
-const exported_file = "flood/comparison.html"
-const leave_full_screen = "\x1b[?1049l"
-
-fn screen(program: HostProcess) -> Text {
-  var pane = tui.Pane.new(80, 24, 0)
-  _ = pane.push(program.terminal_output().bytes)
-  pane.frame(0).text()
-}
-
-// Types the keys, and waits for the screen to show the text.
-fn press(program: HostProcess, keys: Str, expected: Str) {
-  program.type_text(keys)
-  expect becomes_true(1s, () => screen(program).contains(expected))
-}
-
-// Like `press`, but it stops at the first screen with the text, before any timer can fire.
-fn first_screen_after(program: HostProcess, keys: Str, expected: Str) -> Text {
-  program.type_text(keys)
-  for _ in 0..1000 {
-    if screen(program).contains(expected) { return screen(program) }
-    scenarios.wait(1ms)
-  }
-
-  panic("it didn't show {expected}")
-}
-
-fn start(expected: Str) -> HostProcess {
-  program = start_command("flood", has_terminal: true)
-  expect becomes_true(1s, () => screen(program).contains(expected))
-  program
-}
-
-fn start_on_flood() -> HostProcess {
-  write_file(saved_file, storage.contents(flood()))
-  start("Flood relief")
-}
-
-fn saved_cost() -> i128 {
-  json.decode<Comparison>(read_file(saved_file) else panic("nothing was saved")).full_cost()
-}
-
-test "a new comparison is there the next time" with scenarios {
-  scenarios.run(main, autostart: false, () => {
-    first = start("Deadline day")
-    first.type_text("\r\r\riSoap\rbars\r5000\rq")
-    expect first.wait_for_exit(1s) == 0
-    _ = start("short 5,000 of 5,000")
-  })
-}
-
-test "an award is saved without being asked, and survives a power cut" with scenarios {
-  scenarios.run(main, autostart: false, () => {
-    press(start_on_flood(), "60\r", "Full cost 5,600.00")
-    scenarios.wait(500ms)
-    scenarios.power_loss()
-    _ = start("Full cost 5,600.00")
-  })
-}
-
-test "an award is on the disk by the time that the screen shows it" with scenarios {
-  scenarios.run(main, autostart: false, () => {
-    _ = first_screen_after(start_on_flood(), "60\r", "Full cost 5,600.00")
-    scenarios.power_loss()
-    expect saved_cost() == 5_600_00
-  })
-}
-
-test "an award that couldn't be saved is never shown without a warning" with scenarios {
-  scenarios.run(main, autostart: false, () => {
-    program = start_on_flood()
-    scenarios.set_disk_fault(:full)
-    expect first_screen_after(program, "60\r", "Full cost 5,600.00").contains("NOT SAVED")
-  })
+import ./end_to_end/machine {
+  exported_file, file_with, first_screen_after, leave_full_screen, on_machine, press,
+  printed_at_end, saved_cost, saved_file, screen, single_keys, start, start_on_flood,
+  start_on_four_suppliers,
 }
 
 test "Ctrl-C and a signal both save, and put the terminal back" with scenarios {
-  scenarios.run(main, autostart: false, () => {
+  on_machine(() => {
     first = start_on_flood()
     first.type_text("60\r{ctrl_c}")
     expect first.wait_for_exit(1s) == 130 and saved_cost() == 5_600_00
@@ -109,213 +36,8 @@ test "Ctrl-C and a signal both save, and put the terminal back" with scenarios {
   })
 }
 
-test "a second window can't save over the first" with scenarios {
-  scenarios.run(main, autostart: false, () => {
-    first = start_on_flood()
-    second = start("open in another window")
-    expect second.wait_for_exit(1s) == 1
-    press(first, "60\r", "Full cost 5,600.00")
-  })
-}
-
-fn rename(from: Path, to: Path) {
-  scenarios.main_host().run_function(() => io.rename(from, to, durable: false))
-}
-
-// The file for `four_suppliers`, once Delta has this many packs of tarpaulins.
-fn file_with(packs: quote.Packs) -> Text {
-  var bids = four_suppliers.build()
-  bids.award(cell(tarpaulins, four_suppliers.delta), packs)
-  storage.contents(bids)
-}
-
-test "a window whose folder was renamed leaves a new one of that name alone" with scenarios {
-  scenarios.run(main, autostart: false, () => {
-    first = start_on_four_suppliers()
-    rename("flood", "flood-old")
-    second = start("Deadline day")
-    second.type_text("{ctrl_u}Cholera\r\r\r")
-    expect becomes_true(1s, () => read_file(saved_file)?.contains("Cholera") == true)
-    cholera = read_file(saved_file)
-
-    press(first, "x", "Not exported")
-    press(first, "9\r", "Full cost 1,340.00")
-    expect screen(first).contains("NOT SAVED")
-    second.type_text("q")
-    expect second.wait_for_exit(1s) == 0
-    scenarios.wait(1s)
-    expect screen(first).contains("NOT SAVED")
-    expect read_file(saved_file) == cholera and read_file(exported_file) is none
-
-    rename("flood", "cholera")
-    rename("flood-old", "flood")
-    expect becomes_true(1s, () => not screen(first).contains("NOT SAVED"))
-    expect read_file(saved_file) == file_with(9)
-  })
-}
-
-test "a colleague's file isn't saved over, and my work is printed instead" with scenarios {
-  scenarios.run(main, autostart: false, () => {
-    program = start_on_four_suppliers()
-    write_file(saved_file, file_with(12))
-    press(program, "9\r", "NOT SAVED")
-    program.type_text("q")
-    expect program.wait_for_exit(1s) == 1 and read_file(saved_file) == file_with(12)
-    expect program.terminal_output().contains(file_with(9).trim())
-  })
-}
-
-test "a file that's deleted, or replaced by an exact copy, is saved with no warning"
-    with scenarios {
-  scenarios.run(main, autostart: false, () => {
-    program = start_on_four_suppliers()
-    scenarios.remove_file(saved_file)
-    if each(false, true) { write_file(saved_file, file_with(10)) }
-    press(program, "9\r", "Full cost 1,340.00")
-    expect not program.terminal_output().contains("NOT SAVED")
-    expect read_file(saved_file) == file_with(9)
-  })
-}
-
-test "quitting neither saves nor prints if the file changed after my last save" with scenarios {
-  scenarios.run(main, autostart: false, () => {
-    program = start_on_four_suppliers()
-    press(program, "9\r", "Full cost 1,340.00")
-    scenarios.remove_file(saved_file)
-    if each(false, true) { write_file(saved_file, file_with(12)) }
-    theirs = read_file(saved_file)
-    program.type_text("q")
-    expect program.wait_for_exit(1s) == 0 and read_file(saved_file) == theirs
-    expect not printed_at_end(program).contains("awarded")
-  })
-}
-
-// What I can do in my window, and what can happen to its folder meanwhile.
-type Happening =
-  | award
-  | export
-  | move_away
-  | move_back
-  | make_folder
-  | open_other_window
-  | close_other_window
-  | copy_in_theirs
-  | copy_in_mine
-  | delete_file
-
-// A folder that is or was called flood, with any other window that has it open.
-data Place { other_window: HostProcess? = none }
-
-type Office { flood: Place? = Place {}, moved: List<Place> = [] }
-
-// Does what's done outside my window, and returns the file that this leaves. `mine` is the one that
-// my window last read or saved. It may save during any wait, so the file is read before those.
-fn Office.disturb(edit self, happening: Happening, mine: Str) -> Text? {
-  before = read_file(saved_file)
-  if @flood is none and happening is :make_folder | :open_other_window {
-    scenarios.main_host().run_function(() => io.make_folders("flood"))
-    @flood = Place {}
-  }
-
-  here = copy @flood else {
-    if happening is :move_back and @moved.pop() is some(back) {
-      rename("moved-{@moved.size}", "flood")
-      @flood = back
-    }
-
-    return read_file(saved_file)
-  }
-
-  match happening {
-    :move_away => {
-      rename("flood", "moved-{@moved.size}")
-      @moved.push(here)
-      @flood = none
-    }
-    :open_other_window if here.other_window is none => {
-      other = start_command("flood", has_terminal: true)
-      if other.wait_for_exit(50ms) is none { @flood = Place { other_window: other } }
-    }
-    :close_other_window if here.other_window is some(other) => {
-      other.type_text(ctrl_c)
-      expect other.wait_for_exit(50ms) == 130
-      @flood = Place {}
-    }
-    :copy_in_theirs => write_file(saved_file, file_with(0))
-    :copy_in_mine => write_file(saved_file, mine)
-    :delete_file => scenarios.remove_file(saved_file)
-    else => {}
-  }
-
-  is_file_changed = happening is :move_away | :copy_in_theirs | :copy_in_mine | :delete_file
-  if is_file_changed { read_file(saved_file) } else { before }
-}
-
-test "whatever happens to the folder, a window writes there just when it may" (seed: u64)
-    with scenarios {
-  set_time_limit(120s)
-  scenarios.run(main, autostart: false, () => {
-    program = start_on_four_suppliers()
-    var rng = random.new(seed), office = Office {}, mine = file_with(10), packs = 10
-    var is_unsaved = false
-    for _ in 0..25 {
-      happening = rng.choice(Happening.all) else panic("there are some")
-      var expected = office.disturb(happening, mine)
-      may_write = office.flood is some(here)
-        and here.other_window is none
-        and (expected is none or expected == mine)
-      if happening is :award {
-        (packs, is_unsaved) = (packs % 10 + 1, true)
-        program.type_text("{packs}\r")
-      }
-
-      if happening is :export { program.type_text("x") }
-      scenarios.wait(250ms)
-      if is_unsaved and may_write {
-        (mine, is_unsaved) = (file_with(packs), false)
-        expected = mine
-        expect start("open in another window").wait_for_exit(1s) == 1
-      }
-
-      expect read_file(saved_file) == expected
-      expect screen(program).contains("NOT SAVED") == is_unsaved
-      is_exported = read_file(exported_file) is not none
-      expect is_exported == (happening is :export and may_write)
-      if is_exported { scenarios.remove_file(exported_file) }
-    }
-
-    program.type_text("q")
-    _ = program.wait_for_exit(1s)
-    expect program.terminal_output().contains(file_with(packs).trim()) == is_unsaved
-  })
-}
-
-test "a failed save is shown, and tried again" with scenarios {
-  scenarios.run(main, autostart: false, () => {
-    program = start_on_flood()
-    scenarios.set_disk_fault(:full)
-    press(program, "60\r", "NOT SAVED")
-    scenarios.set_disk_fault(:ok)
-    expect becomes_true(1s, () => not screen(program).contains("NOT SAVED"))
-    expect saved_cost() == 5_600_00
-  })
-}
-
-test "a save that fails after replacing the file isn't taken for someone else's" with scenarios {
-  scenarios.run(main, autostart: false, () => {
-    program = start_on_four_suppliers()
-    scenarios.set_disk_fault(:error_after(1))
-    press(program, "9\r", "NOT SAVED")
-    expect read_file(saved_file) == file_with(9)
-    press(program, "8\r", "Full cost 1,240.00")
-    scenarios.set_disk_fault(:ok)
-    expect becomes_true(1s, () => not screen(program).contains("NOT SAVED"))
-    expect read_file(saved_file) == file_with(8)
-  })
-}
-
 test "a save that failed is tried once more, however the program ends" with scenarios {
-  scenarios.run(main, autostart: false, () => {
+  on_machine(() => {
     program = start_on_flood()
     scenarios.set_disk_fault(:full)
     _ = first_screen_after(program, "60\r", "NOT SAVED")
@@ -333,7 +55,7 @@ test "a save that failed is tried once more, however the program ends" with scen
 }
 
 test "work that still can't be saved at the end is printed" with scenarios {
-  scenarios.run(main, autostart: false, () => {
+  on_machine(() => {
     program = start_on_flood()
     scenarios.set_disk_fault(:full)
     program.type_text("60\rq")
@@ -341,34 +63,15 @@ test "work that still can't be saved at the end is printed" with scenarios {
   })
 }
 
-test "a file that breaks a rule is refused, and left alone" with scenarios {
-  scenarios.run(main, autostart: false, () => {
-    (valid, broken) = each(
-      (`"awarded":0`, `"awarded":61`),
-      (`"awarded":0`, `"awarded":1.5`),
-      (`,null]`, `]`),
-      (`"currency":"EUR"`, `"currency":"KES"`),
-      (`"currency":"EUR"`, `"currency":"USD"`),
-      (`"heading"`, "heading"),
-      (`"name":"Euro"`, `"name":"Coast"`),
-      (`"name":"Euro"`, `"name":"DELTA"`),
-      (`"name":"Buckets"`, `"name":"soap"`),
-    )
-    damaged = storage.contents(flood()).replace(valid, broken)
-    write_file(saved_file, damaged)
-    expect start("valid comparison").wait_for_exit(1s) == 1 and read_file(saved_file) == damaged
-  })
-}
-
 test "it says so if there's no terminal" with scenarios {
-  scenarios.run(main, autostart: false, () => {
+  on_machine(() => {
     result = scenarios.run_command("flood")
     expect result.exit_code == 1 and result.stderr.contains("can't use the terminal")
   })
 }
 
 test "nothing is exported until the reason is written" with scenarios {
-  scenarios.run(main, autostart: false, () => {
+  on_machine(() => {
     program = start_on_flood()
     press(program, "{right}200{left}x", "Why Delta for Tarpaulins?")
     expect screen(program).contains("Not exported") and read_file("flood/comparison.html") is none
@@ -380,7 +83,7 @@ test "nothing is exported until the reason is written" with scenarios {
 }
 
 test "a saved comparison asks for a reason where a rival is newly found" with scenarios {
-  scenarios.run(main, autostart: false, () => {
+  on_machine(() => {
     var bids = large_packs_against(packs_of(5, 55, 18))
     if each(false, true) {
       bids.give_reason(cell(tarpaulins, delta), offer.Reason { text: "Closer.", rivals: ["Euro"] })
@@ -399,7 +102,7 @@ test "a saved comparison asks for a reason where a rival is newly found" with sc
 }
 
 test "an export that can't be written says so" with scenarios {
-  scenarios.run(main, autostart: false, () => {
+  on_machine(() => {
     program = start_on_flood()
     scenarios.set_disk_fault(:full)
     press(program, "x", "Not exported")
@@ -418,12 +121,8 @@ fn unblock_export() {
 
 const not_exported = `Not exported: "flood/comparison.html": it's a folder`
 
-fn printed_at_end(program: HostProcess) -> Text {
-  program.terminal_output().cut_text(leave_full_screen).1 else panic("the screen wasn't closed")
-}
-
 test "a failed export stays on the screen until one succeeds" with scenarios {
-  scenarios.run(main, autostart: false, () => {
+  on_machine(() => {
     program = start_on_four_suppliers()
     block_export()
     press(program, "x{down}", "48 bars for 24.00 USD")
@@ -440,7 +139,7 @@ test "a failed export stays on the screen until one succeeds" with scenarios {
 }
 
 test "q after a failed export prints its cause, and gives exit code 1" with scenarios {
-  scenarios.run(main, autostart: false, () => {
+  on_machine(() => {
     program = start_on_four_suppliers()
     block_export()
     program.type_text("xq")
@@ -448,31 +147,8 @@ test "q after a failed export prints its cause, and gives exit code 1" with scen
   })
 }
 
-test "an undo is saved like any other change" with scenarios {
-  scenarios.run(main, autostart: false, () => {
-    program = start_on_flood()
-    press(program, "60\r", "Full cost 5,600.00")
-    expect becomes_true(1s, () => saved_cost() == 5_600_00)
-    press(program, "u", "Full cost 0.00")
-    expect becomes_true(1s, () => saved_cost() == 0)
-  })
-}
-
-test "a file from before there were locks opens with none, and a lock is saved" with scenarios {
-  scenarios.run(main, autostart: false, () => {
-    older = storage.contents(flood()).replace(`,"is_locked":false`, "")
-    expect not older.contains("lock")
-    write_file(saved_file, older)
-    first = start("0 of 60 packs")
-    expect not screen(first).contains("[")
-    first.type_text("lq")
-    expect first.wait_for_exit(1s) == 0
-    _ = start("[0 of 60 packs]")
-  })
-}
-
 test "a proposal works around a lock, is saved, and treats reasons as typing would" with scenarios {
-  scenarios.run(main, autostart: false, () => {
+  on_machine(() => {
     write_file(saved_file, storage.contents(four_suppliers.build()))
     first = start("Full cost 1,440.00")
     press(first, "{down}lc", "Your awards are the cheapest with these locks.")
@@ -522,11 +198,6 @@ fn words_in(source: Str) -> Text {
   words
 }
 
-fn start_on_four_suppliers() -> HostProcess {
-  write_file(saved_file, storage.contents(four_suppliers.build()))
-  start("Full cost 1,440.00")
-}
-
 fn cheapest_is(difference: Str) -> Text {
   "The cheapest split would cost 1,350.00 USD, which is {difference}. It meets the need by day 5."
 }
@@ -534,7 +205,7 @@ fn cheapest_is(difference: Str) -> Text {
 const are_cheapest = "These awards are the cheapest split."
 
 test "the export says what the cheapest split costs, and changes nothing" with scenarios {
-  scenarios.run(main, autostart: false, () => {
+  on_machine(() => {
     program = start_on_four_suppliers()
     (full_cost, line) = export_with(program, "x")
     expect full_cost == "Full cost 1,440.00 USD. Need met by day 5."
@@ -545,7 +216,7 @@ test "the export says what the cheapest split costs, and changes nothing" with s
 }
 
 test "a proposal that's taken is exported as the cheapest, and one u undoes it" with scenarios {
-  scenarios.run(main, autostart: false, () => {
+  on_machine(() => {
     program = start_on_four_suppliers()
     (full_cost, line) = export_with(program, "c\rx")
     expect full_cost == "Full cost 1,350.00 USD. Need met by day 5." and line == are_cheapest
@@ -555,7 +226,7 @@ test "a proposal that's taken is exported as the cheapest, and one u undoes it" 
 }
 
 test "a lock plays no part in the export's cheapest split, and stays" with scenarios {
-  scenarios.run(main, autostart: false, () => {
+  on_machine(() => {
     program = start_on_four_suppliers()
     press(program, "{down}lc", "Your awards are the cheapest with these locks.")
     expect export_with(program, "x").1 == cheapest_is("90.00 USD less")
@@ -564,7 +235,7 @@ test "a lock plays no part in the export's cheapest split, and stays" with scena
 }
 
 test "the cheapest split may cost more, and a missing reason leaves the last page" with scenarios {
-  scenarios.run(main, autostart: false, () => {
+  on_machine(() => {
     program = start_on_four_suppliers()
     (full_cost, line) = export_with(program, "{down}4\rx")
     expect full_cost == "Full cost 1,296.00 USD. 1 item short on day 5."
@@ -579,7 +250,7 @@ test "the cheapest split may cost more, and a missing reason leaves the last pag
 }
 
 test "the export says what even the cheapest split leaves short" with scenarios {
-  scenarios.run(main, autostart: false, () => {
+  on_machine(() => {
     program = start_on_four_suppliers()
     press(program, "I\r\r{ctrl_u}400\r{right}{right}{right}5\r", "Full cost 1,690.00")
     expect export_with(program, "x").1
@@ -592,7 +263,7 @@ test "the export says what even the cheapest split leaves short" with scenarios 
 }
 
 test "the screen says that it's exporting, and keys act once the page is written" with scenarios {
-  scenarios.run(main, autostart: false, () => {
+  on_machine(() => {
     program = start_on_four_suppliers()
     scenarios.set_disk_fault(:stalled("flood"))
     keys = "{down}4\r{each("q", ctrl_c)}"
@@ -610,7 +281,7 @@ test "the screen says that it's exporting, and keys act once the page is written
 }
 
 test "Delete drops an award that was refused, and then keys are commands again" with scenarios {
-  scenarios.run(main, autostart: false, () => {
+  on_machine(() => {
     program = start_on_four_suppliers()
     press(program, "21\r", "They have only 20 packs in stock.")
     press(program, "{delete}12\r", "Full cost 1,640.00")
@@ -620,7 +291,7 @@ test "Delete drops an award that was refused, and then keys are commands again" 
 }
 
 test "erasing what's typed keeps the cell's award, lock and reason" with scenarios {
-  scenarios.run(main, autostart: false, () => {
+  on_machine(() => {
     program = start_on_four_suppliers()
     press(program, "{down}4{right}{right}12\rrSecond source\rl", "[12 of 40 packs]")
     saved = read_file(saved_file)
@@ -632,17 +303,13 @@ test "erasing what's typed keeps the cell's award, lock and reason" with scenari
 }
 
 test "a Delete that waits for an export drops just what was typed before it" with scenarios {
-  scenarios.run(main, autostart: false, () => {
+  on_machine(() => {
     program = start_on_four_suppliers()
     press(program, "x1{delete}5\r", "Full cost 940.00")
     expect read_file(saved_file) == file_with(5)
     expect read_file(exported_file) is some(page) and page.contains("Full cost 1,440.00 USD")
   })
 }
-
-// Escape, Enter and c are listed more than once, so that they often meet.
-const single_keys = "{escape} {escape} {escape} \r \r \r c c x 1 5 d i o l r R u t ?"
-  + " {backspace} \t {shift_tab} {delete} {down} {right}"
 
 // With this clock every search runs out of time, as it does on a large comparison.
 fn hurried_main() -> u8 {
@@ -683,7 +350,7 @@ test "any keys that pile up act as they do one at a time" (seed: u64) with scena
 test "whatever I press and however it ends, I'm told just if the last export failed" (seed: u64)
     with scenarios {
   set_time_limit(120s)
-  scenarios.run(main, autostart: false, () => {
+  on_machine(() => {
     program = start_on_four_suppliers()
     choices = single_keys.split(' ').filter(key => key != "x")
     var rng = random.new(seed), has_failed = false
@@ -716,7 +383,7 @@ test "whatever I press and however it ends, I'm told just if the last export fai
 }
 
 test "an export leaves the screen as it was, but for its notice" with scenarios {
-  scenarios.run(main, autostart: false, () => {
+  on_machine(() => {
     program = start_on_four_suppliers()
     before = screen(program)
     _ = export_with(program, "x")
@@ -740,24 +407,11 @@ test "a search that fails doesn't stop the export" with scenarios {
     }
   }
 
-  scenarios.run(main, autostart: false, () => {
+  on_machine(() => {
     sim.allow_panics(1)
     write_file(saved_file, storage.contents(bids))
     (full_cost, line) = export_with(start("Flood relief"), "x")
     expect full_cost == "Full cost 0.00 USD. 300 items short on day 5."
     expect line == "The cheapest split couldn't be worked out."
   })
-}
-
-test "any terms, quote and reason read back as they were saved" (
-  terms: supplier.Terms,
-  quoted: quote.Quote,
-  reason: offer.Reason,
-) {
-  var bids = flood()
-  bids.put_supplier(delta, supplier.Terms { ..terms, name: "Delta", currency: "GBP" })
-  bids.put_quote(cell(tarpaulins, delta), quoted)
-  bids.award(cell(tarpaulins, delta), quoted.stock)
-  bids.give_reason(cell(tarpaulins, delta), reason)
-  expect json.decode_saved<Comparison>(storage.contents(bids)) == bids
 }
