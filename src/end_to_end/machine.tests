@@ -1,4 +1,5 @@
 // Helpers for the tests that run the real main on a simulated machine, in the folder flood.
+import html
 import json
 import extra/tui
 import server/scenarios { HostProcess, becomes_true, read_file, start_command, write_file }
@@ -73,4 +74,25 @@ pub fn file_with(packs: quote.Packs) -> Text {
   var bids = four_suppliers.build()
   bids.award(cell(tarpaulins, four_suppliers.delta), packs)
   storage.contents(bids)
+}
+
+fn words_in(source: Str) -> Text {
+  var words = ""
+  for token in html.tokens(source) {
+    if token is :text(text) { words.add(text) }
+  }
+
+  words
+}
+
+// Presses the keys, which end with x. Returns the page's full cost and the line that's under it.
+pub fn export_with(program: HostProcess, keys: Str) -> (Text, Text) {
+  scenarios.remove_file(exported_file)
+  program.type_text(keys)
+  expect becomes_true(1s, () => read_file(exported_file) is not none)
+  press(program, "", "Exported to")
+  page = read_file(exported_file) else panic("nothing was exported")
+  lines = page.lines().map(words_in)
+  at = lines.find_where(line => line.starts_with("Full cost ")) else panic("it has the full cost")
+  (lines[at], lines[at + 1])
 }
