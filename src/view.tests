@@ -1,52 +1,17 @@
-// A Session runs the view with no terminal.
+// What the keys do in the grid.
 import clock { FakeClock }
 import random
 import ./comparison
+import ./desks { Desk, desk_with, screen_after }
 import ./four_suppliers
 import ./key_codes {
   backspace, ctrl_h, ctrl_u, delete, down, escape, left, page_down, page_up, pasted, right,
   shift_tab, up,
 }
-import ./model { amount }
+import ./money
 import ./quote { Discount, Quote }
 import ./report
 import ./samples { cell, coast, delta, flood, in_dollars, many_rivals, soap, tarpaulins }
-import ./worlds { World }
-import ./money
-
-type Desk { app: App, session: ui.Session }
-
-fn desk_with(take app: App) -> Desk { Desk { app, session: ui.Session.new((80, 24)) } }
-
-// Types the keys, and returns the text on the screen.
-fn Desk.press(edit self, keys: Str) -> Text {
-  @session.send_keys(keys, uses_alt: false)
-  edit app = @app
-  @session
-    .render((edit provider) => with ui.View = edit provider {
-      show(edit app, (edit _) => {})
-    })
-    .text()
-}
-
-fn screen_after(keys: Str) -> Text {
-  var desk = desk_with(App(flood()))
-  desk.press(keys)
-}
-
-test "each entry updates the full cost and the shortfall" {
-  var desk = desk_with(App(flood()))
-  first = desk.press("60\r")
-  expect first.contains("Full cost 5,600.00 USD") and first.contains("short 400 of 1,000")
-  second = desk.press("{right}80{left}")
-  expect second.contains("Full cost 10,550.00 USD") and second.contains("need of 1,000 met")
-  expect desk.press(delete).contains("Full cost 4,950.00 USD")
-}
-
-test "a late award is marked, and leaves the shortfall" {
-  screen = screen_after("{right}{right}40\r")
-  expect screen.contains("LATE EUR, day 6") and screen.contains("short 1,000 of 1,000")
-}
 
 test "an award that's refused stays in its cell, and changes nothing" {
   typed = each("61", "2.5", ".5", "-5", "1,0", "1q")
@@ -160,14 +125,6 @@ test "a cell with no quote takes no award" {
   expect screen_after("{down}{down}5").contains("There's no quote here")
 }
 
-test "a grid that doesn't fit is shown a page at a time" {
-  var desk = desk_with(App(flood()))
-  desk.session.resize((62, 24))
-  expect desk.press("").contains("Suppliers 1-2 of 3")
-  screen = desk.press("{up}{right}{right}{right}")
-  expect screen.contains("Suppliers 3-3 of 3") and screen.contains("Euro")
-}
-
 test "a comparison is entered from nothing" {
   var desk = desk_with(App.first_run())
   expect desk.press("{ctrl_u}Flood\r\r{backspace}5\r").contains("Press i to add an item")
@@ -220,13 +177,6 @@ test "the help fits the screen" {
   expect screen.contains("Delete  drop what's being typed, or with nothing typed, clear the award")
   expect screen.contains("c       propose the cheapest split")
   expect screen.contains("l       lock or unlock") and screen.contains("a locked award")
-}
-
-test "the working shows a discount only while it's earned" {
-  expect screen_after("").contains("10 sheets for 12,500.00 KES; 10% off from 50 packs")
-  expect screen_after("").contains("60 packs (600 sheets) would cost 5,600.00 USD delivered")
-  expect screen_after("50\r").contains("50 packs (500 sheets) for 4,500.00 USD, 10% off\n")
-  expect screen_after("50\r49\r").contains("49 packs (490 sheets) for 4,900.00 USD\n")
 }
 
 test "passing over a cheaper offer asks for a reason" {
@@ -326,88 +276,6 @@ test "wherever I am in the grid, Tab is Right and Shift-Tab is Left" (choices: L
     if tabs.app.dialog is none { expect tabs.press(tab) == arrows.press(arrow) }
     expect tabs.app.bids() == arrows.app.bids() and tabs.app.cursor == arrows.app.cursor
   }
-}
-
-test "a mark stands beside its own cell's figure" {
-  expect screen_after("{right}200\r").contains("! 12.1500 each")
-  expect screen_after("{right}200\rrStronger\r").contains("* 12.1500 each")
-}
-
-test "a narrow screen doesn't cut a figure short" {
-  var desk = desk_with(App(flood()))
-  desk.session.resize((36, 24))
-  expect desk.press("60\r")
-    .lines()
-    .any(line => line.starts_with("Order") and line.ends_with("5,600.00"))
-}
-
-// The columns of a line on the screen, which have at least two spaces between them.
-fn columns_of(line: Str) -> List<Text> {
-  line.split_text("  ").map(part => Text(part.trim())).filter(part => not part.is_empty())
-}
-
-// The two lines that the grid has for an item, without the marks for reasons.
-fn modeled_item(world: World, item: Size) -> List<List<Text>> {
-  (need, short) = (model.need(world, item), model.shortfall(world, item))
-  var awards: List<Text> = ["Item {item} (units)"]
-  var costs: List<Text> = [if short > 0 { "short {short} of {need}" } else { "need of {need} met" }]
-  for from in world.suppliers {
-    offer = from.offers[item]
-    if model.is_quoted(offer) {
-      awards.push("{offer.awarded} of {model.stock(offer).with_noun("pack", "packs")}")
-      if model.alone(world, from, item) is some(alone) { costs.push("{alone.each} each") }
-    } else {
-      awards.push("no quote")
-    }
-  }
-
-  [awards, costs]
-}
-
-test "the grid's figures agree with a plain model" (world: World) {
-  var terms = List<Text>(), deliveries: List<Text> = ["Delivery"]
-  var totals: List<Text> = ["Order total"]
-  for from in world.suppliers {
-    late = if model.is_late(from) { "LATE " } else { "" }
-    terms.push("{late}{if from.is_foreign { "XXX" } else { "USD" }}, day {from.day}")
-    charge = amount(model.delivery_charge(from))
-    deliveries.push(if model.is_used(from) { charge } else { "({charge})" })
-    totals.push(amount(model.order_total(from)))
-  }
-
-  var desk = desk_with(App(world.build()))
-  screen = desk.press("").replace("! ", "").replace("* ", "")
-  lines = screen.lines().map(columns_of)
-  expect lines[2] == terms
-  expect lines[4..10] == [0, 1, 2].flat_map(item => modeled_item(world, item))
-  expect lines[11..13] == [deliveries, totals]
-  expect screen.contains("Full cost {amount(model.full_cost(world))} USD   {model.verdict(world)}")
-}
-
-test "the working says when an award is too late, and not when it comes on the deadline" {
-  expect screen_after("{right}{right}4\r").contains("4 packs (100 sheets) for 770.00 USD, too late")
-  expect screen_after("{right}4\r").contains("4 packs (20 sheets) for 240.00 USD\n")
-}
-
-test "the working shows the greatest saving, and a reason is asked with every rival in view" {
-  var bids = flood()
-  bids.set_heading(comparison.Heading { ..bids.heading, deadline: 6 })
-  var desk = desk_with(App(bids))
-  expect desk.press("{right}200\r").contains("Cheaper  Euro saves 3,900.00 USD")
-  lines = desk.press("r").lines().filter(line => not line.starts_with("Cheaper"))
-  for saving in ["Euro saves 3,900.00 USD", "Coast saves 1,600.00 USD"] {
-    expect lines.any(line => line.contains(saving))
-  }
-}
-
-test "each award that needs a reason is counted" {
-  expect screen_after("{down}105{up}{right}200\r").contains("2 reasons needed")
-}
-
-test "a lower price for a pack isn't shown as an amount off" {
-  screen = screen_after("\r\r\r\r{ctrl_u}50=11000\r50\r")
-  expect screen.contains("12,500.00 KES; 11,000.00 a pack from 50 packs")
-  expect screen.contains("50 packs (500 sheets) for 4,400.00 USD, 11,000.00 a pack\n")
 }
 
 // What's inside the open box, without the screen that shows around it.
@@ -512,10 +380,6 @@ test "l says so where there's no quote, and changes nothing" {
   var desk = desk_with(App(each(flood(), comparison.Comparison(flood().heading))))
   expect desk.press("{down}{down}l").contains("There's no quote here to lock.")
   expect desk.app.past.is_empty() and not desk.app.is_unsaved
-}
-
-test "a lock cuts no figure short" {
-  expect screen_after("\r\r\r{ctrl_u}100000\r\r99999\rl").contains("[99,999 of 100,000]")
 }
 
 // The lines of the open box.
