@@ -23,3 +23,8 @@ pub fn screen_after(keys: Str) -> Text {
   var desk = desk_with(App(flood()))
   desk.press(keys)
 }
+
+// What's inside the open box, without the screen that shows around it.
+pub fn in_box(screen: Str) -> Text {
+  screen.lines().filter_map(line => line.split_text("│").get(1)).join("\n")
+}
