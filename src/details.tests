@@ -18,6 +18,13 @@ test "a lower price for a pack isn't shown as an amount off" {
   expect screen.contains("50 packs (500 sheets) for 4,400.00 USD, 11,000.00 a pack\n")
 }
 
+test "a price in dinars keeps its third place, though a cost has two" {
+  var desk = desk_with(App.first_run())
+  _ = desk.press("\r{ctrl_u}JOD\r\riSoap\rbars\r10\rsAmman\rJOD\r\r0\r3\r")
+  screen = desk.press("\r10\r1.125\r1\r\r1\r")
+  expect screen.contains("10 bars for 1.125 JOD") and screen.contains("Full cost 1.13 JOD")
+}
+
 test "the working says when an award is too late, and not when it comes on the deadline" {
   expect screen_after("{right}{right}4\r").contains("4 packs (100 sheets) for 770.00 USD, too late")
   expect screen_after("{right}4\r").contains("4 packs (20 sheets) for 240.00 USD\n")

@@ -1,6 +1,7 @@
 // The forms, the box that removes things, and the help.
 import ./comparison
 import ./desks { desk_with, screen_after }
+import ./four_suppliers
 import ./key_codes { backspace, ctrl_u, down, escape, right, shift_tab }
 import ./samples { cell, coast, delta, flood, in_dollars, soap, tarpaulins }
 
@@ -52,6 +53,15 @@ test "I and S change the selected item and supplier, and no other" {
 
 test "a later arrival day takes an award out of the need" {
   expect screen_after("60\rS\r\r\r\r{backspace}6\r").contains("short 1,000 of 1,000")
+}
+
+test "a new supplier's rate reprices the others in that currency, and one u undoes both" {
+  var desk = desk_with(App(four_suppliers.build()))
+  expect desk.press("{right}20\r").contains("Full cost 2,500.00")
+  before = copy desk.app.bids()
+  added = desk.press("sLake\rKES\r152 KES = 1 USD\r0\r3\r")
+  expect added.contains("Lake") and added.contains("Full cost 2,311.71")
+  expect desk.press("u").contains("Full cost 2,500.00") and desk.app.bids() == before
 }
 
 test "a removal takes its awards with it, and can be undone" {

@@ -1,7 +1,9 @@
 // What the grid and the line under it show.
 import ./desks { desk_with, screen_after }
+import ./four_suppliers
 import ./key_codes { ctrl_u, delete, down, left, right, up }
 import ./model { amount }
+import ./report { exported }
 import ./samples { flood }
 import ./worlds { World }
 
@@ -42,6 +44,13 @@ test "a narrow screen doesn't cut a figure short" {
   expect desk.press("60\r")
     .lines()
     .any(line => line.starts_with("Order") and line.ends_with("5,600.00"))
+}
+
+test "a long name is cut short in the grid, but not in the export" {
+  var desk = desk_with(App(four_suppliers.build()))
+  screen = desk.press("S{ctrl_u}East Africa Relief Supplies\r\r\r\r\r")
+  expect columns_of(screen.lines()[1]).has("East Africa Reli…")
+  expect exported(desk.app.bids()).contains("<td>East Africa Relief Supplies<td>")
 }
 
 test "a lock cuts no figure short" {

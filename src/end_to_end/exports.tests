@@ -52,6 +52,21 @@ test "a saved comparison asks for a reason where a rival is newly found" with sc
   })
 }
 
+test "a reason stands however much its rival's saving grows" with scenarios {
+  on_machine(() => {
+    program = start_on_four_suppliers()
+    press(program, "{down}4{right}{right}12\r", "Full cost 1,482.00")
+    for (keys, full_cost, saving) in [
+      ("rSecond source\r", "1,482.00", "42.00"),
+      ("{left}{left}\r\r{ctrl_u}12.00\r\r\r", "1,434.00", "114.00"),
+    ] {
+      expect export_with(program, "{keys}x").0 == "Full cost {full_cost} USD. Need met by day 5."
+      page = read_file(exported_file) else panic("nothing was exported")
+      expect page.contains("Delta saves {saving} USD") and page.contains("Second source")
+    }
+  })
+}
+
 test "an export leaves the screen as it was, but for its notice" with scenarios {
   on_machine(() => {
     program = start_on_four_suppliers()

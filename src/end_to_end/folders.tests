@@ -1,12 +1,13 @@
 // What other windows and other programs may do to the folder while it's open.
+import file_details
 import io
 import random
 import server/scenarios { HostProcess, becomes_true, read_file, start_command, write_file }
 import /src/key_codes { ctrl_c, ctrl_u }
 import /src/samples { flood }
 import ./machine {
-  exported_file, file_with, on_machine, press, printed_at_end, saved_file, screen, start,
-  start_on_flood, start_on_four_suppliers,
+  export_with, exported_file, file_with, on_machine, press, printed_at_end, saved_file, screen,
+  start, start_on_flood, start_on_four_suppliers,
 }
 
 fn rename(from: Path, to: Path) {
@@ -19,6 +20,22 @@ test "a second window can't save over the first" with scenarios {
     second = start("open in another window")
     expect second.wait_for_exit(1s) == 1
     press(first, "60\r", "Full cost 5,600.00")
+  })
+}
+
+test "a folder that's opened through a link is the same folder, and the link stays" with scenarios {
+  on_machine(() => {
+    write_file(saved_file, file_with(10))
+    scenarios.main_host().run_function(() => file_details.make_symlink("flood", "current"))
+    program = start("Full cost 1,440.00", folder: "current")
+    expect export_with(program, "9\rx").0.starts_with("Full cost 1,340.00 USD.")
+    expect read_file(saved_file) == file_with(9)
+    expect start("bids: that comparison is open in another window").wait_for_exit(1s) == 1
+
+    program.type_text("q")
+    expect program.wait_for_exit(1s) == 0
+    target = scenarios.main_host().run_function(() => file_details.link_target("current"))
+    expect target == "flood".bytes
   })
 }
 

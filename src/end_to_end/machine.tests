@@ -49,8 +49,8 @@ pub fn first_screen_after(program: HostProcess, keys: Str, expected: Str) -> Tex
   panic("it didn't show {expected}")
 }
 
-pub fn start(expected: Str) -> HostProcess {
-  program = start_command("flood", has_terminal: true)
+pub fn start(expected: Str, folder: Str = "flood") -> HostProcess {
+  program = start_command(folder, has_terminal: true)
   expect becomes_true(1s, () => screen(program).contains(expected))
   program
 }

@@ -1,4 +1,5 @@
 // Saving each change, and opening what was saved.
+import file_details
 import server/scenarios { becomes_true, read_file, write_file }
 import /src/samples { flood }
 import /src/storage
@@ -40,6 +41,19 @@ test "an undo is saved like any other change" with scenarios {
     expect becomes_true(1s, () => saved_cost() == 5_600_00)
     press(program, "u", "Full cost 0.00")
     expect becomes_true(1s, () => saved_cost() == 0)
+  })
+}
+
+test "a file that only its owner may read stays so" with scenarios {
+  on_machine(() => {
+    write_file(saved_file, file_with(10))
+    scenarios.main_host().run_function(() => file_details.chmod(saved_file, 0o600))
+    program = start("Full cost 1,440.00")
+    press(program, "9\r", "Full cost 1,340.00")
+    expect not program.terminal_output().contains("NOT SAVED")
+    expect read_file(saved_file) == file_with(9)
+    mode = scenarios.main_host().run_function(() => file_details.metadata(saved_file, false)?.mode)
+    expect mode == 0o600
   })
 }
 

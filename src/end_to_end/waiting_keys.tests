@@ -3,7 +3,7 @@ import clock { FakeClock }
 import random
 import server/scenarios { read_file, write_file }
 import /src/four_suppliers
-import /src/key_codes { ctrl_c, delete, down }
+import /src/key_codes { backspace, ctrl_c, delete, down, escape }
 import /src/main
 import /src/samples
 import /src/storage
@@ -36,6 +36,15 @@ test "a Delete that waits for an export drops just what was typed before it" wit
     press(program, "x1{delete}5\r", "Full cost 940.00")
     expect read_file(saved_file) == file_with(5)
     expect read_file(exported_file) is some(page) and page.contains("Full cost 1,440.00 USD")
+  })
+}
+
+test "Alt-Backspace is Escape and then Backspace, so it closes a form" with scenarios {
+  on_machine(() => {
+    program = start_on_four_suppliers()
+    press(program, "iRice", "New item")
+    press(program, "{escape}{backspace}u", "There's nothing to undo.")
+    expect not screen(program).contains("Rice") and read_file(saved_file) == file_with(10)
   })
 }
 
