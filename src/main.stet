@@ -5,13 +5,13 @@ import cli
 import io
 import screen_io { ScreenIo }
 import system
-import tasks
 import terminal
 import extra/term_ui as ui
 import ./app { App }
 import ./comparison { Cell }
 import ./proposal
 import ./report
+import ./stopping
 import ./storage { Unusable }
 import ./view
 
@@ -19,9 +19,6 @@ import ./view
 data Options { folder: cli.File }
 
 Options is cli.Cli { folder as "FOLDER" }
-
-// How long the program has to finish after a signal such as SIGTERM.
-const time_to_stop = 5s
 
 const retry_interval = 200ms
 
@@ -97,7 +94,7 @@ fn export(folder: Path, edit app: App) {
   page = report.page(app.review, cheapest, Clock.now()) catch _ { panic("no reason is missing") }
   name = storage.save_export(folder, page) catch e {
     return app.note_not_exported(
-      if tasks.is_canceled() { "the program was stopped" } else { "{e}" }
+      if stopping.is_requested() { "the program was stopped" } else { "{e}" }
     )
   }
 
@@ -109,12 +106,15 @@ fn run_on_screen(folder: Path, edit app: App) -> ui.Ending {
   // With the mouse left to the terminal, figures can be selected and copied. Keys that wait for a
   // search arrive together, so Escape and the next one mustn't be read as an Alt key.
   options = ui.Options { uses_mouse: false, uses_alt: false }
-  (ending, received) = terminal.full_screen(time_to_stop, screen => with ScreenIo = screen.io() {
-    ui.run(edit app, options, (edit draft, edit provider) => with ui.View = edit provider {
-      view.show(edit draft, (edit current) => export(folder, edit current))
-      autosave(folder, edit draft)
-    })
-  }) catch e {
+  (ending, received) = terminal.full_screen(
+    stopping.time_allowed,
+    screen => with ScreenIo = screen.io() {
+      ui.run(edit app, options, (edit draft, edit provider) => with ui.View = edit provider {
+        view.show(edit draft, (edit current) => export(folder, edit current))
+        autosave(folder, edit draft)
+      })
+    },
+  ) catch e {
     fail Unusable { message: "can't use the terminal: {e}" }
   }
 

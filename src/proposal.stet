@@ -6,6 +6,7 @@ import ./market { Market, Order }
 import ./quote { Packs }
 import ./rules
 import ./search
+import ./stopping
 import ./tables
 import ./tidy
 
@@ -60,7 +61,7 @@ pub fn find_unlocked(bids: Comparison) -> Proposal {
   unlocked = without_locks(bids)
   quick = find(unlocked, quick_search)
   time_left = deadline - Clock.monotonic()
-  if quick.is_sure or time_left <= 0s or tasks.is_canceled() {
+  if quick.is_sure or time_left <= 0s or stopping.is_requested() {
     quick
   } else {
     find(unlocked, time_left)

@@ -3,9 +3,9 @@
 //
 // Once the suppliers are chosen, each demand can be covered by itself. So this looks for a good set
 // of suppliers, and then rules out the other sets by branch and bound.
-import tasks
 import ./covers { Catalog, Cover }
 import ./market { Cost, Found, Market }
+import ./stopping
 
 // How hard each cover is looked for: while trying suppliers out, and in each attempt to be sure.
 const quick_effort = 2_000
@@ -25,7 +25,7 @@ pub fn solve(left: Market, deadline: MonotonicTime) -> Found {
   first = problem.plan(everyone) else panic("all of the suppliers meet the demands")
   var best = problem.improved(first), bound = first.covers.sum(cover => cover.bound)
   for effort in efforts {
-    if bound >= best.cost or problem.is_late() { break }
+    if bound >= best.cost or problem.is_time_up() { break }
     problem.effort = effort
     if problem.plan(problem.used_by(best.covers), []) is some(closer) and closer.cost < best.cost {
       best = closer
@@ -50,17 +50,11 @@ fn Problem.no_choices(self) -> List<Choice> {
   @charges.map(charge => if charge == 0 { Choice.paid } else { :undecided })
 }
 
-// A signal to stop counts as the time running out. It's only noticed at a wait, so this yields, but
-// not once it has been noticed: a canceled task that keeps yielding is killed.
-pub fn is_time_up(deadline: MonotonicTime) -> Bool {
-  tasks.is_canceled() or not tasks.yield_now() or Clock.monotonic() >= deadline
-}
-
-fn Problem.is_late(self) -> Bool { is_time_up(@deadline) }
+fn Problem.is_time_up(self) -> Bool { stopping.is_time_up(@deadline) }
 
 // Once the time is up, this takes the first cover that comes to hand.
 fn Problem.cover(self, demand: Size, is_allowed: [Bool]) -> Cover? {
-  @catalogs[demand].cheapest(is_allowed, if @is_late() { 0 } else { @effort })
+  @catalogs[demand].cheapest(is_allowed, if @is_time_up() { 0 } else { @effort })
 }
 
 // The plan for these suppliers, if they have enough. `known` are the covers that were found with
@@ -109,7 +103,7 @@ fn Problem.shares(self, found: [Cover]) -> List<Cost> {
 // Tries adding each supplier, and dropping those that this makes needless, until that doesn't help.
 fn Problem.improved(self, first: Plan) -> Plan {
   var best = @thinned(first, none), untried = @charges.size, added = 0
-  while untried > 0 and not @is_late() {
+  while untried > 0 and not @is_time_up() {
     var is_allowed = @used_by(best.covers)
     if not is_allowed[added] {
       is_allowed[added] = true
@@ -130,7 +124,7 @@ fn Problem.thinned(self, take start: Plan, kept: Size?) -> Plan {
   var best = start
   for supplier in List.filled_by(shares.size, at => at).sorted_by(at => shares[at]) {
     var is_allowed = @used_by(best.covers)
-    if supplier == kept or not is_allowed[supplier] or @charges[supplier] == 0 or @is_late() {
+    if supplier == kept or not is_allowed[supplier] or @charges[supplier] == 0 or @is_time_up() {
       continue
     }
 
@@ -146,7 +140,7 @@ fn Problem.explore(self, take choices: List<Choice>, known: [Cover], edit best: 
   widest = @plan(choices.map(choice => choice != :barred), known) else return best.cost
   if widest.cost < best.cost { best = widest }
   (bound, unspent) = @bound(choices, widest.covers)
-  if bound >= best.cost or @is_late() { return bound }
+  if bound >= best.cost or @is_time_up() { return bound }
 
   // A plan with a supplier costs at least the bound and what's unspent of their charge.
   shares = @shares(widest.covers)
@@ -165,8 +159,10 @@ fn Problem.explore(self, take choices: List<Choice>, known: [Cover], edit best: 
   for choice in [Choice.paid, :barred] {
     if choice == :paid and bound + unspent[next] >= best.cost { continue }
     choices[next] = choice
-    lowest =
-      min(lowest, if @is_late() { bound } else { @explore(copy choices, widest.covers, edit best) })
+    lowest = min(
+      lowest,
+      if @is_time_up() { bound } else { @explore(copy choices, widest.covers, edit best) },
+    )
   }
 
   max(bound, lowest)
@@ -189,7 +185,7 @@ fn Problem.bound(self, choices: [Choice], widest: [Cover]) -> (Cost, List<Cost>)
 
   var climbs = Deque<Climb>()
   for demand, cover in widest { climbs.push_back(Climb { demand, avoided: [], cover }) }
-  while climbs.pop_front() is some(climb) and not @is_late() {
+  while climbs.pop_front() is some(climb) and not @is_time_up() {
     largest = climb.cover.orders
         .filter(order => unspent[order.cell.supplier] > 0)
         .max_by(order => order.packs)

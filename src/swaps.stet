@@ -132,16 +132,16 @@ pub fn find(bids: Comparison) -> List<Swap> {
 }
 
 // The swap that `find` has for this pair, for a caller who may not have time for them all. With
-// hundreds of discounts a quote even one pair takes minutes, so once `is_late` it settles for what
-// it has found, and may miss a swap.
-pub fn between(bids: Comparison, chosen: Size, rival: Size, is_late: fn() -> Bool) -> Swap? {
+// hundreds of discounts a quote even one pair takes minutes, so once the time is up it settles for
+// what it has found, and may miss a swap.
+pub fn between(bids: Comparison, chosen: Size, rival: Size, is_time_up: fn() -> Bool) -> Swap? {
   require chosen < bids.suppliers.size and rival < bids.suppliers.size
 
   if rival == chosen or not bids.suppliers[rival].terms.is_on_time(bids.heading.deadline) {
     return none
   }
 
-  best_swap(bids, chosen, rival, awards_to(bids, bids.suppliers[chosen]), is_late)
+  best_swap(bids, chosen, rival, awards_to(bids, bids.suppliers[chosen]), is_time_up)
 }
 
 // Spare units that only came from rounding up to a whole pack needn't be replaced. A larger surplus
@@ -174,7 +174,7 @@ fn best_swap(
   chosen: Size,
   rival: Size,
   awards: [Award],
-  is_late: fn() -> Bool,
+  is_time_up: fn() -> Bool,
 ) -> Swap? {
   proved require chosen < bids.suppliers.size and rival < bids.suppliers.size and chosen != rival
   proved require bids.suppliers[rival].terms.arrival_day <= bids.heading.deadline
@@ -188,7 +188,7 @@ fn best_swap(
 
   (from, to) = (bids.suppliers[chosen], bids.suppliers[rival])
   var best: Swap? = none
-  for moves in candidates(bids, from, to, awards, is_late) {
+  for moves in candidates(bids, from, to, awards, is_time_up) {
     is_whole = moves.size == awards.size and moves.all(move => move.kept == 0)
     proof clears_if_whole(bids, from, to, awards, moves)
     if real_saving(from, to, moves, is_whole) is some(saving) and saving > (best?.saving else 0) {
@@ -230,7 +230,7 @@ fn candidates(
   from: Supplier,
   to: Supplier,
   awards: [Award],
-  is_late: fn() -> Bool,
+  is_time_up: fn() -> Bool,
 ) -> List<List<Transfer>> {
   proved require are_awards(bids, from, awards)
   claim every moves in result { are_sound(bids, from, to, moves) }
@@ -242,7 +242,7 @@ fn candidates(
     invariant are_sound(bids, from, to, best_exact) and are_before(best_exact, awards, at)
     invariant are_sound(bids, from, to, whole_order) and are_before(whole_order, awards, at)
 
-    options = transfers(from, to, award, is_late)
+    options = transfers(from, to, award, is_time_up)
     prove every option in options {
       option.item == award.item and is_sound(bids, from, to, option)
     }
@@ -318,7 +318,12 @@ fn new_delivery(from: Supplier, to: Supplier) -> Figure {
 
 // The ways worth trying to move an award. They include the cheapest of all before rounding, and the
 // cheapest that keeps nothing. One that's left out may show a cent more.
-fn transfers(from: Supplier, to: Supplier, award: Award, is_late: fn() -> Bool) -> List<Transfer> {
+fn transfers(
+  from: Supplier,
+  to: Supplier,
+  award: Award,
+  is_time_up: fn() -> Bool,
+) -> List<Transfer> {
   // Each can be made within the rival's stock, replaces the units, and saves what it says.
   claim every option in result {
     option.item == award.item
@@ -340,7 +345,7 @@ fn transfers(from: Supplier, to: Supplier, award: Award, is_late: fn() -> Bool) 
 
   var options = List<Transfer>()
   for own_span in spans_at_one_price(own.quote, 0, award.packs - 1) {
-    if is_late() { break }
+    if is_time_up() { break }
     for rival_span in rival_spans {
       for (kept, rival_packs) in mixes.worth_trying(own_span, rival_span, units) {
         new_cost = item_cost(from, own.quote, kept, to, other.quote, rival_packs)

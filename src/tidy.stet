@@ -3,7 +3,7 @@ import ./comparison { Cell, Comparison }
 import ./offer { Offer }
 import ./quote { Packs }
 import ./rules
-import ./search
+import ./stopping
 import ./swaps { Swap }
 
 // Whether nothing is short that unlocked stock could supply in time.
@@ -78,8 +78,8 @@ pub fn take_swaps(edit bids: Comparison, deadline: MonotonicTime) -> Bool {
     var has_moved = false
     for chosen in 0..bids.suppliers.size {
       for rival in 0..bids.suppliers.size {
-        found = swaps.between(bids, chosen, rival, () => search.is_time_up(deadline))
-        if search.is_time_up(deadline) { return false }
+        found = swaps.between(bids, chosen, rival, () => stopping.is_time_up(deadline))
+        if stopping.is_time_up(deadline) { return false }
         if found is some(swap) and not touches_lock(swap, bids) {
           make(edit bids, swap)
           trim(edit bids)

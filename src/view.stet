@@ -1,6 +1,5 @@
 // What the screen shows, and what each key does.
 import screen_io { ScreenIo }
-import tasks
 import extra/term_ui as ui
 import extra/tui
 import ./app { App }
@@ -9,6 +8,7 @@ import ./dialogs
 import ./form
 import ./grid { bad, caution, faint, good, strong }
 import ./proposal { long_search, quick_search }
+import ./stopping
 import ./wording
 
 // This runs again after every key or timer, so change the state only inside a handler, such as
@@ -102,25 +102,19 @@ fn command_keys(edit app: App, export: fn(edit App)) {
   if ui.is_pressed(:char('l')) { app.toggle_lock() }
   if ui.is_pressed(:char('c')) {
     propose(edit app)
-    quit_if_stopped()
+    stopping.quit_if_requested()
   }
 
   if ui.is_pressed(:char('r'), help: "reason") { app.ask_for_reason() }
   if ui.is_pressed(:char('x'), help: "export") {
     export(edit app)
-    quit_if_stopped()
+    stopping.quit_if_requested()
   }
 
   if ui.is_pressed(:char('d')) { app.dialog = :removal }
   if ui.is_pressed(:char('u'), help: "undo") { app.undo() }
   if ui.is_pressed(:char('?'), help: "help") { app.dialog = :help }
   if ui.is_pressed(:char('q'), help: "quit") { ui.quit() }
-}
-
-// After a signal, the keys that were waiting for a search are dropped. An Enter would otherwise
-// take a proposal that was cut short, and more searches would use up the time for the last save.
-fn quit_if_stopped() {
-  if tasks.is_canceled() { ui.quit() }
 }
 
 // A longer search holds up the screen, so that says so first.
@@ -130,7 +124,7 @@ fn propose(edit app: App) {
   }
 
   var found = proposal.find(app.bids(), quick_search)
-  if not found.is_sure and not tasks.is_canceled() {
+  if not found.is_sure and not stopping.is_requested() {
     announce(app, (edit shown) => { shown.dialog = :searching })
     found = proposal.find(app.bids(), long_search)
   }
