@@ -12,8 +12,8 @@ import ./tidy
 
 // A proposal or an export is due in 10 seconds, and these leave time to draw or write it on a slow
 // machine.
-pub const quick_search = 400ms
-pub const long_search = 7500ms
+const quick_search = 400ms
+const long_search = 7500ms
 
 // `is_sure` is whether no split that follows the rules costs less than `after`, apart from a cent
 // for each award in either.
@@ -44,28 +44,32 @@ pub fn find(bids: Comparison, time: Duration) -> Proposal {
   Proposal(bids, better_of(bids, exact.orders), true)
 }
 
+// A quick search, and then a long one if that isn't sure. If the quick one runs over, as it can
+// with a great many discounts, that comes out of the long one's time.
+pub fn find_in_stages(bids: Comparison, before_long_search: fn()) -> Proposal {
+  claim result.before == bids
+
+  due = Clock.monotonic() + quick_search
+  quick = find(bids, quick_search)
+  if quick.is_sure or stopping.is_requested() { return quick }
+  time_left = long_search - max(Clock.monotonic() - due, 0s)
+  before_long_search()
+  if time_left > 0s { find(bids, time_left) } else { quick }
+}
+
+// What c would propose if nothing were locked.
+pub fn find_unlocked(bids: Comparison) -> Proposal {
+  claim rules.is_without_locks(bids, result.before)
+
+  find_in_stages(without_locks(bids), () => {})
+}
+
 // Like `find_unlocked`, but it's none if the search fails, so that an export can go on without it.
 // That happens beyond 200 items with the largest numbers allowed, whose costs overflow.
 pub fn try_find_unlocked(bids: Comparison) -> Proposal? {
   claim if result is some(found) { rules.is_without_locks(bids, found.before) }
 
   tasks.isolated(() => find_unlocked(bids)) catch tasks.StopReport(_) { none }
-}
-
-// What c would propose if nothing were locked. If the quick search runs over, as it can with a
-// great many discounts, that comes out of the long one's time.
-pub fn find_unlocked(bids: Comparison) -> Proposal {
-  claim rules.is_without_locks(bids, result.before)
-
-  deadline = Clock.monotonic() + quick_search + long_search
-  unlocked = without_locks(bids)
-  quick = find(unlocked, quick_search)
-  time_left = deadline - Clock.monotonic()
-  if quick.is_sure or time_left <= 0s or stopping.is_requested() {
-    quick
-  } else {
-    find(unlocked, time_left)
-  }
 }
 
 fn without_locks(bids: Comparison) -> Comparison {

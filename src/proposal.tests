@@ -84,6 +84,16 @@ test "a proposal follows the rules wherever the time runs out" (seed: u64, step:
   expect_right(find(cheapest, 8s), cheapest)
 }
 
+test "a long search follows only a quick one that isn't sure, and finishes its work"
+    with Clock = FakeClock { step: 1 } {
+  is_too_large_for_tables = each(false, true)
+  var bids = samples.ten_by_eight(), long_searches = 0
+  if is_too_large_for_tables { bids = widened(bids) }
+  proposal = find_in_stages(bids, () => { long_searches += 1 })
+  expect long_searches == if is_too_large_for_tables { 1 } else { 0 }
+  expect proposal.is_sure and proposal.after.full_cost() == 276_177_42
+}
+
 test "awards that cost just as little are kept, unless a pack of them could be dropped" {
   var bids = large_packs_against(packs_of(50, 600, 40))
   bids.award(cell(tarpaulins, coast), 7)

@@ -7,7 +7,7 @@ import ./details
 import ./dialogs
 import ./form
 import ./grid { bad, caution, faint, good, strong }
-import ./proposal { long_search, quick_search }
+import ./proposal
 import ./stopping
 import ./wording
 
@@ -123,11 +123,9 @@ fn propose(edit app: App) {
     return app.inform("There are no quotes, so there's nothing to split.")
   }
 
-  var found = proposal.find(app.bids(), quick_search)
-  if not found.is_sure and not stopping.is_requested() {
+  found = proposal.find_in_stages(app.bids(), () => {
     announce(app, (edit shown) => { shown.dialog = :searching })
-    found = proposal.find(app.bids(), long_search)
-  }
+  })
 
   app.show_proposal(found)
 }
