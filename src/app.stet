@@ -10,14 +10,8 @@ import ./wording
 
 pub type Notice = info(Text) | warning(Text)
 
-// `problem` is why the form was last refused. `searching` is only for `view.announce`, since a box
-// that was really open would swallow the keys that are waiting.
-pub type Dialog =
-  | form(Form, problem: form.Problem?)
-  | removal
-  | help
-  | searching
-  | proposal(Frozen<Proposal>)
+// `problem` is why the form was last refused.
+pub type Dialog = form(Form, problem: form.Problem?) | removal | help | proposal(Frozen<Proposal>)
 
 pub type Removable = quote | item | supplier
 

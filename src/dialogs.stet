@@ -42,14 +42,14 @@ pub fn show(edit app: App) {
     some(:form(..)) => form_dialog(edit app)
     some(:removal) => removal_dialog(edit app)
     some(:help) => help_dialog(edit app)
-    some(:searching) => ui.dialog(
-      "searching",
-      "Proposal",
-      () => ui.label("Searching. This can take up to 10 seconds."),
-    )
     some(:proposal(_)) => proposal_dialog(edit app)
     none => {}
   }
+}
+
+// This is only painted. A box that was really open would swallow the keys that are waiting.
+pub fn draw_searching() {
+  ui.dialog("searching", "Proposal", () => ui.label("Searching. This can take up to 10 seconds."))
 }
 
 fn form_dialog(edit app: App) {

@@ -89,7 +89,7 @@ fn export(folder: Path, edit app: App) {
 
   // A missing reason is asked for at once, without waiting for the search.
   if app.review.unexplained().first() is some(cell) { return app.ask_before_export(cell) }
-  view.announce(app, (edit shown) => shown.inform("Exporting. This can take up to 10 seconds."))
+  view.announce_export(app)
   cheapest = proposal.try_find_unlocked(app.bids())
   page = report.page(app.review, cheapest, Clock.now()) catch _ { panic("no reason is missing") }
   name = storage.save_export(folder, page) catch e {

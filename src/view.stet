@@ -19,6 +19,14 @@ pub fn show(edit app: App, export: fn(edit App)) {
     app.dialog is none and type_into_cell(edit app, event)
   })
 
+  draw(app)
+  moving_keys(edit app)
+  if app.typed.is_empty() { command_keys(edit app, export) } else { typing_keys(edit app) }
+  if app.dialog is none { ui.key_help() } else { dialogs.show(edit app) }
+}
+
+// All of the screen but the line of keys and any box.
+fn draw(app: App) {
   title_line(app)
   ui.canvas((edit frame) => grid.draw(edit frame, app))
   ui.separator()
@@ -30,24 +38,31 @@ pub fn show(edit app: App, export: fn(edit App)) {
   if app.save_problem is some(problem) { ui.text("NOT SAVED: {problem}", style: bad) }
   if app.export_problem is some(problem) { ui.text("Not exported: {problem}", style: bad) }
   notice_line(app)
-  moving_keys(edit app)
-  if app.typed.is_empty() { command_keys(edit app, export) } else { typing_keys(edit app) }
-  if app.dialog is none { ui.key_help() } else { dialogs.show(edit app) }
 }
 
-// Paints the screen, with what `say` adds to it, from inside a handler, which can then go on to
-// slow work. Leaving that work to a later frame would let the keys that are already waiting act
-// before it.
-pub fn announce(app: App, say: fn(edit App)) {
-  var shown = copy app, session = ui.Session.new(ScreenIo.size())
-  say(edit shown)
-  frame = session.render((edit provider) => with ui.View = edit provider {
-    show(edit shown, (edit _) => {})
-  })
-
+// Paints a screen from inside a handler, which can then go on to slow work. Leaving that work to a
+// later frame would let the keys that are already waiting act before it.
+fn paint_now(screen: fn(edit ui.ViewProvider)) {
+  var session = ui.Session.new(ScreenIo.size())
+  frame = session.render(screen)
   var display = tui.Display.new(tui.Modes { palette: ScreenIo.palette() })
   ScreenIo.write(display.draw(frame))
   ui.repaint()
+}
+
+pub fn announce_export(app: App) {
+  var shown = copy app
+  shown.inform("Exporting. This can take up to 10 seconds.")
+  paint_now((edit provider) => with ui.View = edit provider {
+    show(edit shown, (edit _) => {})
+  })
+}
+
+fn announce_search(app: App) {
+  paint_now((edit provider) => with ui.View = edit provider {
+    draw(app)
+    dialogs.draw_searching()
+  })
 }
 
 // Once a number has begun, every character goes into it. So "2.5" is refused, and isn't taken for
@@ -123,10 +138,7 @@ fn propose(edit app: App) {
     return app.inform("There are no quotes, so there's nothing to split.")
   }
 
-  found = proposal.find_in_stages(app.bids(), () => {
-    announce(app, (edit shown) => { shown.dialog = :searching })
-  })
-
+  found = proposal.find_in_stages(app.bids(), () => announce_search(app))
   app.show_proposal(found)
 }
 
