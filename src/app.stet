@@ -26,8 +26,8 @@ pub type App {
   pub notice: Notice? = none,
   pub dialog: Dialog? = none,
   pub readonly is_unsaved: Bool = false,
-  pub save_problem: Text? = none,
-  // Why the last try at writing the page failed.
+  // Why the last try at saving failed, and why the last try at writing the page did.
+  pub readonly save_problem: Text? = none,
   pub readonly export_problem: Text? = none,
 }
   // Every change to the comparison leaves it due to be saved, and it stays so until it has been.
@@ -62,6 +62,8 @@ pub fn App.note_saved(edit self) {
 
   (@is_unsaved, @save_problem) = (false, none)
 }
+
+pub fn App.note_not_saved(edit self, take cause: Text) { @save_problem = cause }
 
 pub fn App.note_exported(edit self, name: Str) {
   @export_problem = none

@@ -46,11 +46,7 @@ fn autosave(folder: Path, edit app: App) {
   claim if storage.save failed _ { app.is_unsaved and app.save_problem is not none }
 
   if app.is_unsaved and (app.save_problem is none or ui.every("retry", retry_interval)) {
-    storage.save(folder, app.bids()) catch e {
-      app.save_problem = "{e}"
-      return
-    }
-
+    storage.save(folder, app.bids()) catch e { return app.note_not_saved("{e}") }
     app.note_saved()
   }
 }
@@ -123,28 +119,38 @@ fn run_on_screen(folder: Path, edit app: App) -> ui.Ending {
   ending
 }
 
-// Makes the last save, and prints whatever the screen was still warning of. Returns false if
-// there's work that couldn't be saved.
-fn finish(folder: Path, app: App) -> Bool {
+// The worst of what's left unfinished at the end.
+type Unfinished = nothing | export | save
+
+table exit_code(ending: ui.Ending, unfinished: Unfinished) -> u8 {
+  _            | :save    => 1
+  :interrupted | _        => 130  // as a shell reports Ctrl-C
+  :quit        | :export  => 1
+  :quit        | :nothing => 0
+}
+
+// Makes the last save, and prints whatever the screen was still warning of.
+fn finish(folder: Path, app: App) -> Unfinished {
   claim if app.is_unsaved {
     (last storage.save(_, saved) returned _ and saved == app.bids())
       or (any Console.print(printed) returned _ { printed == storage.contents(app.bids()) })
   }
 
-  var is_saved = true
+  var unfinished = Unfinished.nothing
   if app.is_unsaved {
     storage.save(folder, app.bids()) catch e {
       Console.print(storage.contents(app.bids()))
       Log.line("bids: can't save bids.json, so it's printed above: {e}")
-      is_saved = false
+      unfinished = :save
     }
   }
 
   if app.export_problem is some(problem) {
     Log.line("bids: Not exported: {system.unquoted_line(problem)}")
+    if unfinished is :nothing { unfinished = :export }
   }
 
-  is_saved
+  unfinished
 }
 
 // Returns the exit code.
@@ -159,11 +165,7 @@ fn run(folder: Path) -> u8 {
     fail e
   }
 
-  if not finish(folder, app) { return 1 }
-  match ending {
-    :quit => if app.export_problem is none { 0 } else { 1 }
-    :interrupted => 130  // as a shell reports Ctrl-C
-  }
+  exit_code(ending, finish(folder, app))
 }
 
 fn main() -> u8 {

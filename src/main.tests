@@ -2,7 +2,8 @@
 import server/scenarios
 import ./key_codes { ctrl_c }
 import ./end_to_end/machine {
-  first_screen_after, leave_full_screen, on_machine, press, saved_cost, start, start_on_flood,
+  first_screen_after, leave_full_screen, on_machine, press, printed_at_end, saved_cost, start,
+  start_on_flood,
 }
 
 test "it says so if there's no terminal" with scenarios {
@@ -52,5 +53,17 @@ test "work that still can't be saved at the end is printed" with scenarios {
     scenarios.set_disk_fault(:full)
     program.type_text("60\rq")
     expect program.wait_for_exit(1s) == 1 and program.terminal_output().contains(`"awarded":60`)
+  })
+}
+
+test "if neither the work nor the page could be written, both are told, and the exit code is 1"
+    with scenarios {
+  on_machine(() => {
+    program = start_on_flood()
+    scenarios.set_disk_fault(:full)
+    program.type_text("60\rx{each("q", ctrl_c)}")
+    expect program.wait_for_exit(1s) == 1
+    expect printed_at_end(program).contains(`"awarded":60`)
+    expect printed_at_end(program).contains("Not exported")
   })
 }
