@@ -6,7 +6,6 @@ import ./offer
 import ./proposal { Proposal }
 import ./review { Review }
 import ./quote
-import ./wording
 
 pub type Notice = info(Text) | warning(Text)
 
@@ -184,7 +183,7 @@ pub fn App.remove(edit self, what: Removable) {
 
 // A box opens only if there's something to list.
 pub fn App.show_proposal(edit self, take found: Proposal) {
-  if not found.changes().is_empty() or wording.short_item_count(found.after) > 0 {
+  if not found.changes().is_empty() or found.after.short_item_count() > 0 {
     @dialog = :proposal(Frozen.of(found))
     return
   }

@@ -125,6 +125,15 @@ pub fn Comparison.shortfall(self, item: Size) -> i128 {
   max(@items[item].need - @units_on_time(item), 0)
 }
 
+pub fn Comparison.short_item_count(self) -> Size {
+  var short = 0
+  for item in 0..@items.size {
+    if @shortfall(item) > 0 { short += 1 }
+  }
+
+  short
+}
+
 // The rate that's in use for a currency, if any.
 pub fn Comparison.rate_for(self, currency: Str) -> Rate? {
   if currency == @heading.currency { return money.par }

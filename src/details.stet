@@ -2,9 +2,9 @@
 import unicode
 import extra/term_ui as ui
 import ./comparison { Cell }
-import ./grid { bad, caution }
 import ./money { cents_text }
 import ./review { Review }
+import ./styles { bad, caution }
 import ./wording
 
 pub const rows = 5

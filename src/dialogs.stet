@@ -3,9 +3,9 @@ import extra/term_ui as ui
 import extra/tui
 import ./app { App }
 import ./form { Form, Problem }
-import ./grid { bad, caution, faint, good, strong }
 import ./money { cents_text }
 import ./proposal { Proposal }
+import ./styles { bad, caution, faint, good, plain, strong }
 import ./wording
 
 const dialog_width = 76
@@ -149,7 +149,7 @@ fn proposal_dialog(edit app: App) {
     ui.text(shown.verdict(), style: if shown.is_sure { good } else { caution })
     proposal_costs(shown)
     ui.row(gap: 3, () => {
-      is_short = wording.short_item_count(shown.after) > 0
+      is_short = shown.after.short_item_count() > 0
       ui.label(wording.verdict(shown.after), style: if is_short { bad } else { good })
       if change_count > 0 {
         ui.label("{change_count.with_noun("award", "awards")} would change")
@@ -201,7 +201,7 @@ fn proposal_lines(shown: Proposal, width: Size) -> List<(Text, tui.Style)> {
     (item, from) = (bids.items[change.cell.item], bids.suppliers[change.cell.supplier].terms)
     packs = "{change.before.with_commas()} to {change.after.with_noun("pack", "packs")}"
     for line in wrapped("{item.name} from {from.name}: {packs}", width) {
-      lines.push((line, grid.plain))
+      lines.push((line, plain))
     }
   }
 

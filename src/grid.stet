@@ -4,19 +4,13 @@ import ./app { App }
 import ./comparison { Cell, Comparison }
 import ./money { cents_text }
 import ./review { Review }
+import ./styles { bad, caution, faint, good, plain, strong }
 import ./wording
 
 const column_width = 19
 const header_rows = 3
 const footer_rows = 3
 const rows_per_item = 2
-
-pub const plain = Style {}
-pub const faint = Style { dim: true }
-pub const strong = Style { bold: true }
-pub const good = Style { color: :green }
-pub const bad = Style { color: :red, bold: true }
-pub const caution = Style { color: :yellow, bold: true }
 
 // The rows or columns that are in view, out of `count`.
 data Page { first: Size, end: Size, count: Size }

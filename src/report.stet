@@ -97,7 +97,7 @@ fn timestamp(now: Moment) -> Text {
 }
 
 fn summary(bids: Comparison) -> Html {
-  verdict_class = if wording.short_item_count(bids) > 0 { "problem" } else { "" }
+  verdict_class = if bids.short_item_count() > 0 { "problem" } else { "" }
   """
     <p class="summary">{wording.full_cost(bids)}. <span class="{verdict_class}">{wording.verdict(bids)}.</span></p>
 
@@ -138,7 +138,7 @@ fn cheapest_text(bids: Comparison, cheapest: Proposal) -> Text {
 }
 
 fn effect_on_need(split: Comparison) -> Text {
-  (short, day) = (wording.short_item_count(split), split.heading.deadline)
+  (short, day) = (split.short_item_count(), split.heading.deadline)
   if short == 0 { return "It meets the need by day {day}." }
   "It leaves {short.with_noun("item", "items")} short on day {day}."
 }

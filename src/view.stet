@@ -6,9 +6,10 @@ import ./app { App }
 import ./details
 import ./dialogs
 import ./form
-import ./grid { bad, caution, faint, good, strong }
+import ./grid
 import ./proposal
 import ./stopping
+import ./styles { bad, caution, faint, good, strong }
 import ./wording
 
 // This runs again after every key or timer, so change the state only inside a handler, such as
@@ -154,10 +155,7 @@ fn summary_line(app: App) {
   bids = app.bids()
   ui.row(gap: 3, () => {
     ui.label(wording.full_cost(bids), style: strong)
-    ui.label(
-      wording.verdict(bids),
-      style: if wording.short_item_count(bids) > 0 { bad } else { good },
-    )
+    ui.label(wording.verdict(bids), style: if bids.short_item_count() > 0 { bad } else { good })
 
     missing = app.review.unexplained().size
     if missing > 0 {

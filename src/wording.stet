@@ -29,17 +29,8 @@ pub fn difference(cost: Cents, present: Cents, currency: Str) -> Text {
   "{money.cents_text((cost - present).abs())} {currency} {direction}"
 }
 
-pub fn short_item_count(bids: Comparison) -> Size {
-  var short = 0
-  for item in 0..bids.items.size {
-    if bids.shortfall(item) > 0 { short += 1 }
-  }
-
-  short
-}
-
 pub fn verdict(bids: Comparison) -> Text {
-  short = short_item_count(bids)
+  short = bids.short_item_count()
   if bids.items.is_empty() { return "No items yet" }
   if short == 0 { return "Need met by day {bids.heading.deadline}" }
   "{short.with_noun("item", "items")} short on day {bids.heading.deadline}"
