@@ -71,6 +71,11 @@ pub fn Comparison.offer(self, cell: Cell) -> read Offer? {
   @suppliers[cell.supplier].offers[cell.item]
 }
 
+// For a cell that's known to have a quote.
+pub fn Comparison.quoted_offer(self, cell: Cell) -> read Offer {
+  @offer(cell) else panic("the cell has a quote")
+}
+
 // The cells that have a quote, in reading order.
 pub fn Comparison.quoted_cells(self) -> List<Cell> {
   claim every cell: Cell { result.has(cell) == (rules.offer_in(self, cell) is not none) }

@@ -3,6 +3,7 @@ import cores
 import tasks
 import ./comparison { Cell, Comparison }
 import ./market { Market, Order }
+import ./proposal_rules { follows_rules, is_supplied }
 import ./quote { Packs }
 import ./rules
 import ./search
@@ -106,9 +107,9 @@ fn by_search(bids: Comparison, left: Market, time: Duration) -> (Comparison, Boo
 // awards win a tie.
 fn better_of(bids: Comparison, orders: [Order]) -> Comparison {
   var present = copy bids, ordered = with_only(bids, orders)
-  if not tidy.follows_rules(present) { tidy.trim(edit present) }
+  if not follows_rules(present) { tidy.trim(edit present) }
   tidy.trim(edit ordered)
-  if tidy.is_supplied(present) and present.full_cost() <= ordered.full_cost() {
+  if is_supplied(present) and present.full_cost() <= ordered.full_cost() {
     present
   } else {
     ordered
@@ -143,7 +144,7 @@ fn Proposal.new(before: Comparison, split: Comparison, is_sure: Bool) -> Proposa
     if not offer.is_locked and packs != offer.awarded { tidy.put_award(edit after, cell, packs) }
   }
 
-  if not tidy.follows_rules(after) { panic("a proposal follows the rules") }
+  if not follows_rules(after) { panic("a proposal follows the rules") }
   Proposal { before, after, is_sure }
 }
 

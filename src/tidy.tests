@@ -9,7 +9,7 @@ fn overordered(edit rng: random.Rng) -> Comparison {
   var bids = splits.drawn(edit rng, splits.tiny)
   for at in bids.quoted_cells() {
     if not is_locked(bids, at) and rng.below(4) > 0 {
-      bids.award(at, offer_at(bids, at).quote.stock)
+      bids.award(at, bids.quoted_offer(at).quote.stock)
     }
   }
 
@@ -31,8 +31,10 @@ test "trimming a split that's supplied makes it follow the rules" (seed: u64) {
   var after = copy before
   trim(edit after)
   expect_no_worse(after, before)
-  expect splits.follows_rules(after) == is_supplied(before)
-  for bids in [before, after] { expect follows_rules(bids) == splits.follows_rules(bids) }
+  expect splits.follows_rules(after) == proposal_rules.is_supplied(before)
+  for bids in [before, after] {
+    expect proposal_rules.follows_rules(bids) == splits.follows_rules(bids)
+  }
 }
 
 test "extra packs are trimmed unless their discount makes the award cheaper" {
