@@ -7,6 +7,8 @@ import ./proposal { Proposal }
 import ./review { Review }
 import ./quote
 
+const no_quote_to_award = "There's no quote here to award."
+
 pub type Notice = info(Text) | warning(Text)
 
 // `problem` is why the form was last refused.
@@ -109,7 +111,7 @@ pub fn App.move(edit self, rows: Int, columns: Int) {
 
 pub fn App.type_text(edit self, text: Str) {
   if @selected() is some(cell) and @bids().offer(cell) is not none { return @typed.add(text) }
-  @warn("There's no quote here to award.")
+  @warn(no_quote_to_award)
 }
 
 // An award that's refused stays in the cell, to be corrected.
@@ -123,7 +125,7 @@ pub fn App.award(edit self, packs: quote.Packs) {
   var bids = copy @bids()
   bids.award(cell, packs) catch e {
     return @warn(match e {
-      comparison.NoQuote(_) => "There's no quote here to award."
+      comparison.NoQuote(_) => no_quote_to_award
       offer.OverStock(over) => "They have only {over.stock.with_noun("pack", "packs")} in stock."
     })
   }

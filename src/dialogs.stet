@@ -1,6 +1,6 @@
 // The boxes that open over the grid.
 import extra/term_ui as ui
-import extra/tui
+import extra/tui { Run }
 import ./app { App }
 import ./form { Form, Problem }
 import ./money { cents_text }
@@ -65,21 +65,12 @@ fn form_dialog(edit app: App) {
   })
 }
 
-// A reason answers all of these, so they're all listed. They scroll in the room that the rest of
-// the box leaves, starting from the greatest saving.
+// A reason answers all of these, so they're all listed. The greatest saving comes first.
 fn rivals(app: App) {
   alternatives = app.review.alternatives(app.cursor)
-  var do_all_fit = true
-  ui.with_size(height: :fit, (columns, rows) => {
-    // They're wrapped here, since a list doesn't tell whether its last item is cut short.
-    width = max(columns - scroll_bar_width, 1)
-    lines =
-      alternatives.flat_map(each => wrapped(each.describe(app.bids().heading.currency), width))
-    do_all_fit = lines.size <= rows
-    ui.scroll_list("rivals", lines.size, takes_focus: false, height: :fit, at => {
-      ui.label(lines[at], style: caution)
-    })
-  })
+  currency = app.bids().heading.currency
+  entries = alternatives.map(each => Run { text: each.describe(currency), style: caution })
+  do_all_fit = wrapped_list("rivals", entries, takes_focus: false)
 
   // Either takes one row, so which is shown doesn't change what fits.
   if do_all_fit {
@@ -90,8 +81,25 @@ fn rivals(app: App) {
   }
 }
 
-fn wrapped(text: Str, width: Size) -> List<Text> {
-  tui.wrap([tui.Run { text }], width).map(row => Text(row.map(run => run.text).join("").trim_end()))
+// Lists the entries in the room that the rest of the box leaves, and scrolls them if it has to.
+// Returns whether they all fit.
+fn wrapped_list(name: Str, entries: [Run], takes_focus: Bool) -> Bool {
+  var do_all_fit = true
+  ui.with_size(height: :fit, (columns, rows) => {
+    // They're wrapped here, since a list doesn't tell whether its last item is cut short.
+    lines = entries.flat_map(entry => wrapped(entry, max(columns - scroll_bar_width, 1)))
+    do_all_fit = lines.size <= rows
+    ui.scroll_list(name, lines.size, takes_focus: takes_focus, height: :fit, at => {
+      ui.label(lines[at].text, style: lines[at].style)
+    })
+  })
+
+  do_all_fit
+}
+
+fn wrapped(entry: Run, width: Size) -> List<Run> {
+  tui.wrap([entry], width)
+    .map(row => Run { text: row.map(run => run.text).join("").trim_end(), style: entry.style })
 }
 
 // Returns true when Enter is pressed in the last field.
@@ -141,7 +149,7 @@ fn removal_dialog(edit app: App) {
   })
 }
 
-// Only the shortfalls and the changes scroll, in the room that the rest of the box leaves.
+// Only the shortfalls and the changes scroll.
 fn proposal_dialog(edit app: App) {
   some(:proposal(shown)) = copy app.dialog else panic("a proposal is open")
   ui.dialog("proposal", "Proposal", width: :at_most(dialog_width), () => {
@@ -157,16 +165,7 @@ fn proposal_dialog(edit app: App) {
     })
 
     ui.separator()
-    ui.with_size(height: :fit, (columns, _) => {
-      lines = proposal_lines(shown, max(columns - scroll_bar_width, 1))
-      ui.scroll_list(
-        "lines",
-        lines.size,
-        height: :fit,
-        at => ui.label(lines[at].0, style: lines[at].1),
-      )
-    })
-
+    _ = wrapped_list("lines", shortfalls_and_changes(shown), takes_focus: true)
     ui.separator()
     actions = if change_count > 0 { "Enter: take it.  Esc: cancel." } else { "Esc: close." }
     ui.label("{actions}  Arrows, Page Down, Page Up: scroll.", style: faint)
@@ -186,26 +185,25 @@ fn proposal_costs(shown: Proposal) {
   ui.text("That's {wording.difference(then, now, currency)}.")
 }
 
-fn proposal_lines(shown: Proposal, width: Size) -> List<(Text, tui.Style)> {
+fn shortfalls_and_changes(shown: Proposal) -> List<Run> {
   bids = shown.after
-  var lines = List<(Text, tui.Style)>()
+  var entries = List<Run>()
   for at, item in bids.items {
     short = bids.shortfall(at)
     if short == 0 { continue }
-    for line in wrapped("{item.name}: short by {wording.count(short)} {item.unit}", width) {
-      lines.push((line, bad))
-    }
+    entries.push(Run {
+      text: "{item.name}: short by {wording.count(short)} {item.unit}",
+      style: bad,
+    })
   }
 
   for change in shown.changes() {
     (item, from) = (bids.items[change.cell.item], bids.suppliers[change.cell.supplier].terms)
     packs = "{change.before.with_commas()} to {change.after.with_noun("pack", "packs")}"
-    for line in wrapped("{item.name} from {from.name}: {packs}", width) {
-      lines.push((line, plain))
-    }
+    entries.push(Run { text: "{item.name} from {from.name}: {packs}", style: plain })
   }
 
-  lines
+  entries
 }
 
 fn help_dialog(edit app: App) {
