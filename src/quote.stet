@@ -41,18 +41,10 @@ pub fn Quote.discount_at(self, packs: Packs) -> Discount? {
 // The price of an order in the supplier's currency. Nothing stores a discount or a cost, so this
 // always goes by the packs that an award has now.
 pub fn Quote.price_of(self, packs: Packs) -> Unrounded {
-  // Every pack is at the list price, or at that of a discount which this order reaches.
-  claim result == packs * @pack_price.units * 10_000 or any discount in @discounts {
-    discount.from_packs <= packs and result == packs * discount.deal.applied_to(@pack_price)
-  }
-
-  // No discount that it reaches is missed, and none makes it dearer.
-  claim every discount in @discounts {
-    if discount.from_packs <= packs { result <= packs * discount.deal.applied_to(@pack_price) }
-  }
-
-  claim result <= packs * @pack_price.units * 10_000
   claim result == packs * rules.pack_price(self, packs)
+
+  // Whatever rules.stet says, no discount makes an order dearer.
+  claim result <= packs * @pack_price.units * 10_000
 
   discount = @discount_at(packs) else return money.unrounded(@pack_price) * packs
   i128(packs) * discount.deal.applied_to(@pack_price)

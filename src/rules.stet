@@ -175,15 +175,19 @@ pub spec fn has_forgotten(name: Str, before: Offer?, after: Offer?) -> Bool {
     and after?.reason?.rivals == before?.reason?.rivals.filter(rival => rival != name)
 }
 
-// Nothing differs but the offer in this cell.
-pub spec fn differs_only_in(cell: Cell, before: Comparison, after: Comparison) -> Bool {
+// The heading, the items and the suppliers' terms are the same.
+pub spec fn differs_only_in_offers(before: Comparison, after: Comparison) -> Bool {
   after.heading == before.heading
     and after.items == before.items
     and after.suppliers.size == before.suppliers.size
-    and (every at, from in before.suppliers { after.suppliers[at].terms == from.terms })
-    and every other: Cell {
-      other == cell or offer_in(after, other) == offer_in(before, other)
-    }
+    and every at, from in before.suppliers { after.suppliers[at].terms == from.terms }
+}
+
+// Nothing differs but the offer in this cell.
+pub spec fn differs_only_in(cell: Cell, before: Comparison, after: Comparison) -> Bool {
+  differs_only_in_offers(before, after) and every other: Cell {
+    other == cell or offer_in(after, other) == offer_in(before, other)
+  }
 }
 
 // The same offer, or the same with another award typed into it, which it can't have if it's locked.
@@ -197,10 +201,7 @@ pub spec fn is_reawarded(before: Offer?, after: Offer?) -> Bool {
 
 // Nothing differs but unlocked awards, and the reasons of those that were cleared.
 pub spec fn differs_only_in_awards(before: Comparison, after: Comparison) -> Bool {
-  after.heading == before.heading
-    and after.items == before.items
-    and after.suppliers.size == before.suppliers.size
-    and (every at, from in before.suppliers { after.suppliers[at].terms == from.terms })
+  differs_only_in_offers(before, after)
     and every cell: Cell { is_reawarded(offer_in(before, cell), offer_in(after, cell)) }
 }
 
@@ -210,13 +211,9 @@ pub spec fn is_without_locks(before: Comparison, after: Comparison) -> Bool {
 }
 
 pub spec fn differs_only_in_locks(before: Comparison, after: Comparison) -> Bool {
-  after.heading == before.heading
-    and after.items == before.items
-    and after.suppliers.size == before.suppliers.size
-    and (every at, from in before.suppliers { after.suppliers[at].terms == from.terms })
-    and every cell: Cell {
-      offer_in(after, cell)?.quote == offer_in(before, cell)?.quote
-        and offer_in(after, cell)?.awarded == offer_in(before, cell)?.awarded
-        and offer_in(after, cell)?.reason == offer_in(before, cell)?.reason
-    }
+  differs_only_in_offers(before, after) and every cell: Cell {
+    offer_in(after, cell)?.quote == offer_in(before, cell)?.quote
+      and offer_in(after, cell)?.awarded == offer_in(before, cell)?.awarded
+      and offer_in(after, cell)?.reason == offer_in(before, cell)?.reason
+  }
 }

@@ -77,12 +77,7 @@ pub fn Supplier.delivery_cost(self) -> Cents {
 pub fn Supplier.cost(self) -> Cents {
   claim result == rules.order_total(self)
 
-  // Delivery is charged once, however many items are awarded.
-  claim if @offers.any(offer => offer is some(found) and found.awarded > 0) {
-    result == @offers.sum(offer => @terms.award_cost(offer)) + @terms.delivery_charge()
-  }
-
-  // Nothing is paid to a supplier who sends nothing.
+  // Whatever rules.stet says, nothing is paid to a supplier who sends nothing.
   claim if @offers.all(offer => (offer?.awarded else 0) == 0) { result == 0 }
 
   @goods_cost() + @delivery_cost()
