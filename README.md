@@ -1,44 +1,86 @@
 # Emergency bid comparison
 
-A full-screen terminal program for comparing suppliers' quotes. It converts unlike packs and
-currencies to delivered costs, and shows whether a split award meets the need in time.
+This is a full-screen terminal program for a procurement officer who has to buy relief goods in a
+hurry. You enter the suppliers' quotes, in whatever packs and currencies they use, and type how many
+packs to award to each. It shows the full cost with delivery, and whether the goods meet the need by
+the deadline. It then exports the comparison as a page to mail or print, with your reason wherever
+you passed over a cheaper offer.
 
-```
- Flood relief                                     Costs in USD, needed by day 5
-                                    Coast              Delta               Euro
-                               KES, day 3         USD, day 5    LATE EUR, day 6
-────────────────────────────────────────────────────────────────────────────────
-Tarpaulins (sheets)        60 of 60 packs    80 of 400 packs     0 of 100 packs
-need of 1,000 met             9.3333 each       12.1500 each        8.2500 each
-Soap (bars)                0 of 200 packs      0 of 80 packs           no quote
-short 5,000 of 5,000          0.4397 each        0.3300 each
-────────────────────────────────────────────────────────────────────────────────
-Delivery                           200.00             150.00           (550.00)
-Order total                      5,600.00           4,950.00               0.00
-```
+The costs, the shortfalls and the savings that it works out are proved to follow their rules. That
+it finds every cheaper offer and the cheapest split is only tested, as are the keys and the screen.
+[What's proved](#whats-proved) has the details.
 
-## Running it
+## A first comparison
+You need 100 tarpaulins by day 5, and have quotes from Delta and Coast. In a terminal of at least 80
+by 24, build the program and start it on a new folder, which it makes for you:
 
     stet build
     tmp/main flood
 
-`flood` is a folder, which is made if it's missing. Your work is saved in `flood/bids.json` as you
-go, and the export is `flood/comparison.html`, to mail or print. The screen needs about 80 by 24.
+It opens with a form for the title, the currency and the deadline. In a form, Enter goes to the next
+field, or saves at the last, and Ctrl-U clears a field. Press these keys, and type what's in `code`.
 
+| Step | Keys |
+|-|-|
+| Give a title, keep USD, and make the deadline day 5. | Ctrl-U, `Flood relief`, Enter, Enter, Ctrl-U, `5`, Enter |
+| Add the item, its unit and the need. | `i`, `Tarpaulins`, Enter, `sheets`, Enter, `100`, Enter |
+| Add Delta, who needs no exchange rate, charges 200 USD for delivery and arrives on day 3. | `s`, `Delta`, Enter, `USD`, Enter, Enter, `200`, Enter, `3`, Enter |
+| Enter Delta's quote of 10 sheets for 100 USD, with 20 packs in stock and no discount. | Enter, `10`, Enter, `100`, Enter, `20`, Enter, Enter |
+| Add Coast, who quotes in shillings. | `s`, `Coast`, Enter, `KES`, Enter, `125 KES = 1 USD`, Enter, `2500`, Enter, `4`, Enter |
+| Enter Coast's quote of 5 sheets for 5,000 KES, with 12 packs in stock and 5% off from 10. | Enter, `5`, Enter, `5000`, Enter, `12`, Enter, `10=5%`, Enter |
+| Award 8 packs to Coast and 6 to Delta. A `!` marks Delta's award, since Coast has cheaper packs left. | `8`, Left, `6`, Enter |
+| Write why you passed them over. | `r`, `Coast's truck holds only 8 packs.`, Enter |
+| Export the comparison. | `x` |
+
+The screen now shows this:
+
+```
+ Flood relief                                     Costs in USD, needed by day 5
+                                    Delta              Coast
+                               USD, day 3         KES, day 4
+────────────────────────────────────────────────────────────────────────────────
+Tarpaulins (sheets)         6 of 20 packs      8 of 12 packs
+need of 100 met            * 12.0000 each        7.9333 each
+────────────────────────────────────────────────────────────────────────────────
+Delivery                           200.00              20.00
+Order total                        800.00             340.00
+
+
+
+
+
+
+────────────────────────────────────────────────────────────────────────────────
+Quote    10 sheets for 100.00 USD
+Alone    10 packs (100 sheets) would cost 1,200.00 USD delivered
+Award    6 packs (60 sheets) for 600.00 USD
+Cheaper  Coast saves 64.00 USD: add 4 packs there and keep 4 here.
+Reason   Coast's truck holds only 8 packs.
+Full cost 1,140.00 USD   Need met by day 5
+Exported to flood/comparison.html
+i item  s supplier  enter quote  r reason  x export  u undo  ? help  q quit
+```
+
+Press `q` to quit, and open `flood/comparison.html` in a browser. It has the quotes, the awards and
+your reason, and says that the cheapest split would cost 1,076.00 USD. Your work was saved in
+`flood/bids.json` as you went, so `tmp/main flood` takes you back to it.
+
+## Keys
 | Key | What it does |
 |-|-|
+| Arrows | Move around the grid. |
 | `i`, `s` | Add an item or a supplier. `I` and `S` change the selected one. |
 | Enter | Add or change the quote in this cell. |
 | Digits | Type the packs to award, and then Enter or an arrow. |
 | Delete | Drop all that you've typed in this cell, as Escape and Ctrl-U do. With nothing typed, clear the award. |
 | Backspace, Ctrl-H | Erase the last character that you've typed in this cell. |
-| Tab, Shift-Tab | In the grid, the same as Right and Left. |
+| Tab, Shift-Tab | Move right or left in the grid, as those arrows do. |
 | `l` | Lock or unlock this award. A locked one is shown in square brackets, as `[60 of 60 packs]`. |
 | `c` | Propose the cheapest split around the locked awards. Enter takes it, and Escape leaves it. |
 | `r` | Write why you passed over a cheaper offer. `!` marks an award that needs this, and `*` one that has it. If the rivals don't all fit in the box, Page Down and Page Up show the rest. |
 | `x` | Export, once every reason is written. The page says what the cheapest split costs. |
-| `t`, `d`, `u` | Change the title or the deadline, remove something, undo. |
-| `?`, `q` | Help, quit. |
+| `t`, `d`, `u` | `t` changes the title or the deadline, `d` removes something, and `u` undoes the last change. |
+| `?`, `q` | `?` shows the help, and `q` quits. |
 
 - Type a rate either way round, as `129.5 KES = 1 USD` or `1 USD = 129.5 KES`. Suppliers who quote
   in one currency share its rate, so changing it for one changes it for them all.
@@ -200,6 +242,7 @@ on the screen and the page, are only tested,** except where a rule below says ot
   built program is also given keys and signals during real searches.
 - Saves and exports are compared with a plain model while the folder is moved, replaced and opened
   in other windows, in generated orders.
+- The example above is typed as it's written, and has to give the screen that's shown.
 - A saved file is checked when it's opened, and refused if it's damaged or awards more than a stock.
 
-NOTES.md has the open questions, and the smaller rules.
+NOTES.md has the rules that must always hold, and the smaller ones that aren't given here.
