@@ -89,6 +89,16 @@ your reason, and says that the cheapest split would cost 1,076.00 USD. Your work
 - "Each" is a unit's delivered cost if that offer were the only order from its supplier, for the
   whole need or as much as it has in stock. A delivery charge in round brackets isn't being paid.
 
+## Limits
+- A reason stands however much its rival's saving grows.
+- A new supplier's rate reprices everyone who quotes in that currency.
+- The grid cuts long names short, though the export has them whole.
+- Costs have two places in every currency, so a pack at 1.125 JOD costs 1.13 JOD.
+- An Enter that's pressed while `c` searches takes the proposal unseen. `u` takes it back.
+- Ctrl-W erases only in forms, and does nothing in the grid.
+- `c` can fail beyond 200 items with the largest numbers allowed, and very many discounts a quote
+  make a large comparison slow.
+
 ## Saving
 Each change is saved before it's shown. A folder can be open in one window at a time.
 
@@ -150,7 +160,7 @@ Keys that you press while `c` or `x` searches act afterwards, once each and in o
 does too, Alt with a key counts as Escape and then that key, at any time. Alt-Enter therefore
 cancels a form, so use Ctrl-J for a new line in a reason.
 
-**One limit remains.** A terminal's own codes, such as those for the arrows, begin with Escape and
+**There is one exception.** A terminal's codes, such as those for the arrows, begin with Escape and
 then `[`, `O`, `P`, `]` or `_`. If you type one of those five straight after Escape during a search,
 the Escape may be lost with the next few keys, or they may act as a special key.
 
