@@ -6,9 +6,9 @@ packs to award to each. It shows the full cost with delivery, and whether the go
 the deadline. It then exports the comparison as a page to mail or print, with your reason wherever
 you passed over a cheaper offer.
 
-The costs, the shortfalls and the savings that it works out are proved to follow their rules. That
-it finds every cheaper offer and the cheapest split is only tested, as are the keys and the screen.
-[What's proved](#whats-proved) has the details.
+The full cost, the shortfalls and the savings that it works out are proved to follow their rules.
+That it finds every cheaper offer and the cheapest split is only tested, as are the keys, the screen
+and the figures on the page. [What's proved](#whats-proved) has the details.
 
 ## A first comparison
 You need 100 tarpaulins by day 5, and have quotes from Delta and Coast. In a terminal of at least 80
